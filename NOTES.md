@@ -1,0 +1,26 @@
+# Notes
+
+## Open questions about the spec
+The spec is a brief, so these were decided here. Each is the owner's to overrule.
+
+- **Must all the food be eaten?** No. Food is only a way to grow, since the spec asks which food a
+  level doesn't need.
+- **What is one piece of scenery?** One cell of rock or bark. Pieces are taken away one at a time, so
+  two that are each unnecessary may not both be spared.
+- **Is a wall unnecessary if it only blocks a shortcut?** Yes, since the level can be solved without
+  it. The report gives the new length of the shortest solution, so that the designer can tell.
+- **What is a two-bit turn?** The way that the body goes at that segment: up, down, left or right, and
+  not an angle from the segment before.
+- **How large may a scene be?** The spec gives no limit, but a bitboard has a fixed size. The largest
+  has 4,096 cells, in any shape, and a larger scene is refused.
+
+## What must always hold
+1. A caterpillar is always in one piece, and never overlaps itself or anything else.
+2. Nothing hangs in the air. Caterpillars that support only each other fall together.
+3. A solution that I'm shown works: played move by move, it brings both caterpillars to the leaf.
+4. No solution is shorter than the one I'm shown, and I'm told that there's none only if there's none.
+5. Something is called unnecessary only if the level was solved again without it.
+6. A search of tens of millions of states fits in an ordinary computer's memory.
+
+## Other rules
+- The same level gives the same answer on every run, on any number of cores.
