@@ -1,0 +1,114 @@
+// Scenes as text, with a character for each cell. A caterpillar is a letter for its head, and then
+// an arrow for each segment, which points at the segment ahead of it.
+import ./grid { Cell, Direction }
+import ./scene { Caterpillar, Scene, Side, Thing, max_cells }
+
+const air: u8 = '.'
+
+pub type DrawingError =
+  | too_large
+  | uneven_row(row: Int)
+  | unknown_symbol(Cell)
+  | no_leaf
+  | no_head(Caterpillar)
+  | second_head(Cell)
+  | forked_body(Cell)
+  | loose_segment(Cell)
+
+pub fn DrawingError.message(self) -> Text {
+  match self {
+    :too_large => "a scene can have at most {max_cells.with_commas()} cells"
+    :uneven_row(row) => "row {row + 1} isn't as wide as row 1"
+    :unknown_symbol(cell) => "{cell.label()}: expected one of . # % * @ A B ^ v < >"
+    :no_leaf => "there's no leaf (@)"
+    :no_head(who) => "there's no caterpillar {Char(who.symbol)}"
+    :second_head(cell) => "{cell.label()}: this caterpillar already has a head"
+    :forked_body(cell) => "{cell.label()}: more than one arrow points at this segment"
+    :loose_segment(cell) => "{cell.label()}: this arrow doesn't lead to a head"
+  }
+}
+
+// What a drawing shows, before its arrows are joined into bodies.
+type Marks {
+  things: Map<Cell, Thing> = Map(),
+  heads: Map<Caterpillar, Cell> = Map(),
+  arrows: Map<Cell, Direction> = Map(),
+}
+
+// Blank lines, lines that start with a semicolon and spaces around a row are ignored.
+pub fn parse(drawing: Str) -> Scene {
+  rows = drawing.lines()
+    .map(line => line.trim())
+    .filter(line => not line.is_empty() and not line.starts_with(";"))
+  if rows.sum(row => row.size) > max_cells { fail DrawingError.too_large }
+
+  var marks = Marks {}
+  for row, symbols in rows {
+    for column, symbol in symbols.bytes { marks.add(Cell { column, row }, symbol) }
+    if symbols.size != rows[0].size { fail DrawingError.uneven_row(row) }
+  }
+
+  a = marks.take_body(:a)
+  b = marks.take_body(:b)
+  if marks.arrows.keys().min_by(cell => (cell.row, cell.column)) is some(cell) {
+    fail DrawingError.loose_segment(cell)
+  }
+
+  if not marks.things.any((_, thing) => thing is :leaf) { fail DrawingError.no_leaf }
+  Scene.new(Side(rows[0].size), Side(rows.size), marks.things, a, b)
+}
+
+fn Marks.add(edit self, cell: Cell, symbol: u8) {
+  if Thing.all.first_where(thing => thing.symbol == symbol) is some(thing) {
+    @things[cell] = thing
+  } else if Direction.all.first_where(direction => direction.arrow == symbol) is some(direction) {
+    @arrows[cell] = direction
+  } else if Caterpillar.all.first_where(who => who.symbol == symbol) is some(who) {
+    if @heads.has(who) { fail DrawingError.second_head(cell) }
+    @heads[who] = cell
+  } else if symbol != air {
+    fail DrawingError.unknown_symbol(cell)
+  }
+}
+
+// Follows the arrows back from a head, and removes each one that it uses.
+fn Marks.take_body(edit self, who: Caterpillar) -> List<Cell> {
+  var last: Cell = @heads.get(who) else fail DrawingError.no_head(who)
+  var body: List<Cell> = [last]
+  loop {
+    behind = Direction.all
+      .map(direction => last.step(direction))
+      .filter(cell => @arrows.get(cell) is some(arrow) and cell.step(arrow) == last)
+    if behind.size > 1 { fail DrawingError.forked_body(last) }
+    last = behind.first() else return body
+    _ = @arrows.swap_remove(last)
+    body.push(last)
+  }
+}
+
+// Every row ends with a newline.
+pub fn draw(scene: Scene) -> Text {
+  var symbols = Map<Cell, u8>()
+  for cell, thing in scene.things { symbols[cell] = thing.symbol }
+  for who in Caterpillar.all {
+    body = scene.body(who)
+    for i, cell in body {
+      symbols[cell] = if i == 0 { who.symbol } else { arrow(cell, body[i - 1]) }
+    }
+  }
+
+  var drawing = ""
+  for row in 0..scene.height {
+    for column in 0..scene.width {
+      drawing.push_char(Char(symbols.get(Cell { column, row }) else air))
+    }
+
+    drawing.add("\n")
+  }
+
+  drawing
+}
+
+fn arrow(from: Cell, to: Cell) -> u8 {
+  (from.direction_to(to) else panic("a body is connected")).arrow
+}

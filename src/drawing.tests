@@ -1,0 +1,42 @@
+fn problem(drawing: Str) -> Text {
+  _ = parse(drawing) catch e { return e.message() }
+  "none"
+}
+
+test "arrows lead from the tail to the head, even where two bodies touch" {
+  scene = parse("v<B@\n>A^*\n##%#")
+  expect scene.body(:a).map(cell => (cell.column, cell.row)) == [(1, 1), (0, 1), (0, 0), (1, 0)]
+  expect scene.body(:b).map(cell => (cell.column, cell.row)) == [(2, 0), (2, 1)]
+  expect scene.things.get(Cell { column: 2, row: 2 }) == :bark
+  expect draw(scene) == "v<B@\n>A^*\n##%#\n"
+}
+
+test "comments, blank lines, indents and CR LF are ignored" {
+  expect draw(parse("; a title\r\n\r\n  AB@ \r\n  ###\r\n\r\n")) == "AB@\n###\n"
+}
+
+test "each mistake in a drawing is named" {
+  expect problem("") == "there's no caterpillar A"
+  expect problem("A@") == "there's no caterpillar B"
+  expect problem("AB") == "there's no leaf (@)"
+  expect problem("AB@\n##") == "row 2 isn't as wide as row 1"
+  expect problem("AB@\n#é#") == "row 2, column 2: expected one of . # % * @ A B ^ v < >"
+  expect problem("AB@A") == "row 1, column 4: this caterpillar already has a head"
+  expect problem(">A<B@") == "row 1, column 2: more than one arrow points at this segment"
+  expect problem("A>@B") == "row 1, column 2: this arrow doesn't lead to a head"
+  expect problem("AB@>v\n###^<") == "row 1, column 4: this arrow doesn't lead to a head"
+}
+
+test "a scene can have 4,096 cells in any shape, and no more" {
+  expect parse("AB@" + ".".repeat(4093)).width == 4096
+  expect parse("A\nB\n@\n" + ".\n".repeat(4093)).height == 4096
+  expect problem("AB@" + ".".repeat(4094)) == "a scene can have at most 4,096 cells"
+}
+
+test "a damaged drawing is refused, or else read as it's written" {
+  var bytes = copy "v<B@\n>A^*\n##%#\n".bytes
+  bytes[each(0..4) + each(0, 5, 10)] = each('.', '#', '@', 'A', 'B', '^', 'v', '<', '>', 'x')
+  drawing = bytes.utf8_lossy()
+  scene = parse(drawing) catch _ { return }
+  expect draw(scene) == drawing
+}

@@ -1,0 +1,23 @@
+// The cells of a scene, and the four ways to go from one.
+
+// Columns count from the left and rows from the top, both from 0.
+pub data Cell { column: Int, row: Int }
+
+pub table Direction | arrow: u8 | columns: Int | rows: Int {
+  up                | '^'       | 0            | -1
+  down              | 'v'       | 0            | 1
+  left              | '<'       | -1           | 0
+  right             | '>'       | 1            | 0
+}
+
+pub fn Cell.step(self, direction: Direction) -> Cell {
+  Cell { column: @column + direction.columns, row: @row + direction.rows }
+}
+
+// Returns none unless the two cells share a side.
+pub fn Cell.direction_to(self, other: Cell) -> Direction? {
+  Direction.all.first_where(direction => @step(direction) == other)
+}
+
+// People count rows and columns from 1.
+pub fn Cell.label(self) -> Text { "row {@row + 1}, column {@column + 1}" }

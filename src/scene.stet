@@ -1,0 +1,74 @@
+// A scene of the puzzle: its scenery, its food and its two caterpillars.
+import ./grid { Cell }
+
+// The size of the largest bitboard.
+pub const max_cells = 4096
+
+pub type Side = Int where 1 <= it <= max_cells
+
+pub table Thing | symbol: u8 {
+  rock          | '#'
+  bark          | '%'
+  food          | '*'
+  leaf          | '@'
+}
+
+pub table Caterpillar | symbol: u8 {
+  a                   | 'A'
+  b                   | 'B'
+}
+
+// A body lists its cells from the head to the tail. It's empty once it has reached the leaf.
+pub type Scene {
+  pub readonly width: Side,
+  pub readonly height: Side,
+  pub readonly things: Map<Cell, Thing>,
+  a: List<Cell>,
+  b: List<Cell>,
+}
+  // A body always stays connected, and never overlaps itself or anything else.
+  claim is_connected(@a) and is_connected(@b)
+  claim is_untangled(@a) and is_untangled(@b)
+  claim every cell in @a { not @things.has(cell) and not @b.has(cell) }
+  claim every cell in @b { not @things.has(cell) }
+  claim is_within(@a, @width, @height) and is_within(@b, @width, @height)
+
+pub fn Scene.new(
+  width: Side,
+  height: Side,
+  take things: Map<Cell, Thing>,
+  take a: List<Cell>,
+  take b: List<Cell>,
+) -> Scene {
+  require is_connected(a) and is_connected(b)
+  require is_untangled(a) and is_untangled(b)
+  require every cell in a { not things.has(cell) and not b.has(cell) }
+  require every cell in b { not things.has(cell) }
+  require is_within(a, width, height) and is_within(b, width, height)
+
+  Scene { width, height, things, a, b }
+}
+
+pub fn Scene.body(self, who: Caterpillar) -> [Cell] {
+  if who is :a { @a } else { @b }
+}
+
+fn is_connected(body: [Cell]) -> Bool {
+  every i in 1..body.size { share_a_side(body[i - 1], body[i]) }
+}
+
+fn share_a_side(one: Cell, other: Cell) -> Bool {
+  columns = i128(one.column) - other.column
+  rows = i128(one.row) - other.row
+  (rows == 0 and (columns == 1 or columns == -1)) or (columns == 0 and (rows == 1 or rows == -1))
+}
+
+fn is_untangled(body: [Cell]) -> Bool {
+  every i in 0..body.size {
+    every j in 0..i { body[i] != body[j] }
+  }
+}
+
+fn is_within(body: [Cell], width: Int, height: Int) -> Bool {
+  body.all(cell => 0 <= cell.column < width and 0 <= cell.row < height)
+}
