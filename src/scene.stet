@@ -1,5 +1,7 @@
 // A scene of the puzzle: its scenery, its food and its two caterpillars.
-import ./grid { Cell }
+part rules
+
+import ./grid { Cell, Direction }
 
 // The size of the largest bitboard.
 pub const max_cells = 4096

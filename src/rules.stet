@@ -1,0 +1,126 @@
+// The rules of the puzzle, written plainly, a cell at a time. The search has a fast version of its
+// own, which shares no code with this one, and its answers are played back here.
+part of scene
+
+pub data Move { who: Caterpillar, direction: Direction }
+
+// Why a move isn't allowed.
+pub type Foul = already_home | blocked | falls_out
+
+pub fn Scene.is_won(self) -> Bool { @a.is_empty() and @b.is_empty() }
+
+// Returns whether every move is allowed, and they leave both caterpillars on the leaf.
+pub fn Scene.is_solved_by(self, moves: [Move]) -> Bool {
+  var now = @settled() catch _ { return false }
+  for move in moves {
+    now = now.after(move) catch _ { return false }
+  }
+
+  now.is_won()
+}
+
+// Makes a move, and then lets everything fall.
+pub fn Scene.after(take self, move: Move) -> Scene {
+  claim if succeeds { is_at_rest(result) }
+
+  @crawled(move).settled()
+}
+
+fn Scene.crawled(take self, move: Move) -> Scene {
+  body = @body(move.who)
+  head = body.first() else fail Foul.already_home
+  target = head.step(move.direction)
+  is_inside = 0 <= target.column < @width and 0 <= target.row < @height
+  if not is_inside or @a.has(target) or @b.has(target) { fail Foul.blocked }
+
+  var things = @things, moved: List<Cell> = [target]
+  match @things.get(target) {
+    some(:rock) | some(:bark) => fail Foul.blocked
+    some(:leaf) => moved.clear()
+    some(:food) => {
+      _ = things.swap_remove(target)
+      moved.extend(body)
+    }
+    none => moved.extend(body[..body.size - 1])
+  }
+
+  match move.who {
+    :a => Scene { ..self, things, a: moved }
+    :b => Scene { ..self, things, b: moved }
+  }
+}
+
+// Drops whoever isn't held up, a row at a time, until both are.
+pub fn Scene.settled(self) -> Scene {
+  claim if succeeds { is_at_rest(result) }
+
+  // Falling changes nobody's length, and a scene that's at rest stays as it is.
+  claim if succeeds { result.a.size == @a.size and result.b.size == @b.size }
+  claim if is_at_rest(self) { succeeds and result == self }
+
+  var now = self
+  loop {
+    invariant if is_at_rest(self) { identical(now, self) }
+
+    is_a_held = now.is_held(now.a, now.b)
+    is_b_held = now.is_held(now.b, now.a)
+    if is_a_held and is_b_held { return now }
+
+    a = if is_a_held { now.a } else { lowered(now.a) }
+    b = if is_b_held { now.b } else { lowered(now.b) }
+    if not is_within(a, now.width, now.height) or not is_within(b, now.width, now.height) {
+      fail Foul.falls_out
+    }
+
+    now = Scene { ..now, a, b }
+  }
+}
+
+// Standing on the other caterpillar only counts if that one is anchored.
+fn Scene.is_held(self, body: [Cell], other: [Cell]) -> Bool {
+  body.is_empty()
+    or @is_anchored(body)
+    or (@is_anchored(other) and body.any(cell => other.has(cell.step(:down))))
+}
+
+// A body is stiff, so one segment that stands on something or grips bark holds up all of it.
+fn Scene.is_anchored(self, body: [Cell]) -> Bool {
+  body.any(cell => @things.has(cell.step(:down)) or @grips(cell))
+}
+
+fn Scene.grips(self, cell: Cell) -> Bool {
+  @things.get(cell.step(:left)) == :bark
+    or @things.get(cell.step(:right)) == :bark
+    or @things.get(cell.step(:up)) == :bark
+}
+
+fn lowered(body: [Cell]) -> List<Cell> { body.map(cell => cell.step(:down)) }
+
+// Nothing hangs in the air: each caterpillar has a hold of its own, or else lies on one that has.
+// So two that support only each other are never at rest.
+spec fn is_at_rest(scene: Scene) -> Bool {
+  (scene.a.size == 0
+      or has_hold(scene, scene.a)
+      or (lies_on(scene.a, scene.b) and has_hold(scene, scene.b)))
+    and (scene.b.size == 0
+      or has_hold(scene, scene.b)
+      or (lies_on(scene.b, scene.a) and has_hold(scene, scene.a)))
+}
+
+spec fn has_hold(scene: Scene, body: [Cell]) -> Bool {
+  any cell in body {
+    any place, thing in scene.things {
+      is_just_above(cell, place) or (thing is :bark and share_a_side(cell, place))
+    }
+  }
+}
+
+spec fn lies_on(upper: [Cell], lower: [Cell]) -> Bool {
+  any high in upper {
+    any low in lower { is_just_above(high, low) }
+  }
+}
+
+spec fn is_just_above(high: Cell, low: Cell) -> Bool {
+  high.column == low.column and high.row + 1 == low.row
+}
