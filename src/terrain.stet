@@ -1,0 +1,174 @@
+// The rules of the puzzle on bitboards, which is how the search plays them. A bitboard has n words,
+// and a bit for each cell. The cells are numbered down each column, so to fall is to shift by one.
+import ./bits { Bits }
+import ./body { Body, CellNumber, Strides, strides_for }
+import ./grid { Cell, Direction }
+import ./scene { Caterpillar, Move, Scene }
+
+// All that a move can change. Bit i of `uneaten` stands for the terrain's ith piece of food.
+pub data State<m> { bodies: [Body<m>; 2], uneaten: Bits<m> }
+
+pub inline fn State.is_won<m>(self) -> Bool { @bodies[0].is_home() and @bodies[1].is_home() }
+
+// All that a move can't change.
+pub type Terrain<n> {
+  height: Int,
+  strides: Strides,
+  // For each cell, a bit for each Direction that has no scenery or edge in the way.
+  exits: List<u8>,
+  leaves: Bits<n>,
+  holds: Bits<n>,  // The cells that are on top of scenery or a leaf, or next to bark.
+  bottom_row: Bits<n>,
+  food: List<CellNumber>,
+}
+
+// A state with its bitboards. Each body's cells are at the same index as the body.
+type Position<n, m> { state: State<m>, cells: [Bits<n>; 2], food: Bits<n> }
+
+pub fn Terrain.of<n>(level: Scene) -> Terrain<n> {
+  require level.width * level.height <= 64 * n
+
+  var terrain = Terrain {
+    height: level.height,
+    strides: strides_for(level.height),
+    exits: [],
+    leaves: Bits.empty<n>(),
+    holds: Bits.empty<n>(),
+    bottom_row: Bits.empty<n>(),
+    food: [],
+  }
+
+  for column in 0..level.width {
+    for row in 0..level.height { terrain.add_cell(level, Cell { column, row }) }
+  }
+
+  terrain
+}
+
+fn Terrain.add_cell<n>(edit self, level: Scene, cell: Cell) {
+  number = @number_of(cell)
+  if level.things.get(cell) == :leaf { @leaves.add(number) }
+  if level.things.get(cell) == :food { @food.push(number) }
+  if cell.row == level.height - 1 { @bottom_row.add(number) }
+
+  var exits: u8 = 0
+  for direction in Direction.all {
+    next = cell.step(direction)
+    thing = level.things.get(next)
+    is_floor = direction is :down and (thing == :rock or thing == :leaf)
+    if thing == :bark or is_floor { @holds.add(number) }
+
+    is_inside = 0 <= next.column < level.width and 0 <= next.row < level.height
+    if is_inside and thing != :rock and thing != :bark { exits |= u8(1) << Int(direction) }
+  }
+
+  @exits.push(exits)
+}
+
+fn Terrain.number_of<n>(self, cell: Cell) -> CellNumber { cell.column * @height + cell.row }
+
+// Encodes a scene of this terrain once it has come to rest. Returns none if someone falls out.
+pub fn Terrain.state_of<n, m>(self, scene: Scene) -> State<m>? {
+  var uneaten = Bits.empty<m>()
+  for cell, thing in scene.things {
+    if thing is :food { uneaten.add(@food_index(@number_of(cell))) }
+  }
+
+  bodies = [@body_of<m>(scene.body(:a)), @body_of<m>(scene.body(:b))]
+  var position = @position_of(State { bodies, uneaten })
+  if @settle(edit position) { position.state } else { none }
+}
+
+// Grows a body from its tail.
+fn Terrain.body_of<n, m>(self, cells: [Cell]) -> Body<m> {
+  require cells.size <= 32 * m
+
+  tail = cells.last() else return Body.home<m>()
+  var body = Body { head: @number_of(tail), length: 1, turns: Bits.empty<m>() }
+  for i in reverse 1..cells.size {
+    direction = cells[i].direction_to(cells[i - 1]) else panic("a body is connected")
+    body = body.grown(direction, @strides)
+  }
+
+  body
+}
+
+fn Terrain.food_index<n>(self, cell: CellNumber) -> Size {
+  @food.find(cell) else panic("food stays where the level has it")
+}
+
+inline fn Terrain.position_of<n, m>(self, state: State<m>) -> Position<n, m> {
+  var position = Position { state, cells: [Bits.empty<n>(); 2], food: Bits.empty<n>() }
+  for who in 0..2 {
+    state.bodies[who].each_cell(@strides, cell => position.cells[who].add(cell))
+  }
+
+  state.uneaten.each_set(i => position.food.add(@food[i]))
+  position
+}
+
+// Visits each move that's allowed, with the state that it leaves once everything has fallen.
+pub inline fn Terrain.each_move<n, m>(self, state: State<m>, visit: fn(Move, State<m>)) {
+  before = @position_of(state)
+  for who in 0..2 {
+    body = state.bodies[who]
+    if body.is_home() { continue }
+
+    var tail = body.head
+    body.each_cell(@strides, cell => { tail = cell })
+    var exits = @exits[body.head]
+    while exits != 0 {
+      direction = Direction.all[exits.trailing_zeros()]
+      exits &= exits - 1
+      target = body.head + @strides[Int(direction)]
+      if before.cells[0].has(target) or before.cells[1].has(target) { continue }
+
+      var after = copy before
+      if @leaves.has(target) {
+        after.state.bodies[who] = Body.home<m>()
+        after.cells[who] = Bits.empty<n>()
+      } else if before.food.has(target) {
+        after.state.bodies[who] = body.grown(direction, @strides)
+        after.state.uneaten.remove(@food_index(target))
+        after.cells[who].add(target)
+        after.food.remove(target)
+      } else {
+        after.state.bodies[who] = body.crawled(direction, @strides)
+        after.cells[who].add(target)
+        after.cells[who].remove(tail)
+      }
+
+      if @settle(edit after) {
+        visit(Move { who: Caterpillar.all[who], direction }, after.state)
+      }
+    }
+  }
+}
+
+// Drops whoever isn't held up, a row at a time. Returns false if someone falls out of the scene.
+inline fn Terrain.settle<n, m>(self, edit position: Position<n, m>) -> Bool {
+  loop {
+    // Without the bottom row, nothing wraps around to the top of the next column.
+    below = [
+      position.cells[0].without(@bottom_row).shifted(1),
+      position.cells[1].without(@bottom_row).shifted(1),
+    ]
+    var is_anchored = [false; 2]
+    for who in 0..2 {
+      is_anchored[who] = position.state.bodies[who].is_home()
+        | position.cells[who].overlaps(@holds)
+        | below[who].overlaps(position.food)
+    }
+
+    if is_anchored[0] & is_anchored[1] { return true }
+
+    // Support only passes from one that's anchored, so two that hold each other both fall.
+    for who in 0..2 {
+      if is_anchored[who] { continue }
+      if is_anchored[1 - who] and below[who].overlaps(position.cells[1 - who]) { return true }
+      if position.cells[who].overlaps(@bottom_row) { return false }
+      position.cells[who] = below[who]
+      position.state.bodies[who].head += 1
+    }
+  }
+}
