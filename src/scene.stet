@@ -55,6 +55,11 @@ pub fn Scene.body(self, who: Caterpillar) -> [Cell] {
   if who is :a { @a } else { @b }
 }
 
+pub fn Scene.food_count(self) -> Size { @things.count((_, thing) => thing is :food) }
+
+// The length of the longer caterpillar, if it ate everything.
+pub fn Scene.longest_possible_body(self) -> Int { max(@a.size, @b.size) + @food_count() }
+
 fn is_connected(body: [Cell]) -> Bool {
   every i in 1..body.size { share_a_side(body[i - 1], body[i]) }
 }
