@@ -1,0 +1,34 @@
+// With few values for each word, many keys are repeated, and many differ in only one word.
+type Word = Int where 0 <= it <= 5
+
+test "it adds the same keys as the built-in Set" (batches: List<List<[Word; 3]>>) {
+  words = each(1, 2, 3)
+  var set = KeySet.new(words), model = Set<List<u64>>()
+  for batch in batches {
+    var keys = List<u64>(), added = List<u64>(), expected = List<u64>()
+    for drawn in batch {
+      key = List.filled_by(words, i => u64(drawn[i] + Int(i == 0)))
+      keys.extend(key)
+      if not model.has(key) { expected.extend(key) }
+      model.add(key)
+    }
+
+    set.add_all(keys, edit added)
+    expect added == expected and set.size == model.size
+  }
+}
+
+test "growing loses no key" {
+  words = each(1, 2, 3)
+  keys = List.filled_by(5000 * words, i => u64(i + 1))
+  var set = KeySet.new(words), added = List<u64>()
+  for _ in 0..2 { set.add_all(keys, edit added) }
+  expect added == keys and set.size == 5000
+}
+
+test "a lookup wraps around from the last slot to the first" {
+  var set = KeySet.new(1), added = List<u64>()
+  colliding = List.filled_by(200, i => u64(i + 1)).filter(key => set.home_slot([key]) == 15)
+  for _ in 0..2 { set.add_all(colliding[..3], edit added) }
+  expect added == colliding[..3] and set.table[..2] == colliding[1..3]
+}
