@@ -60,3 +60,35 @@ pub fn plain_moves(now: Scene) -> List<(Move, Scene)> {
 
   moves
 }
+
+// The fewest moves that win, or else how many states there are, if A and B count as the same.
+pub type PlainAnswer = fewest_moves(Int) | no_win_among(Int)
+
+// A plain search on the plain rules, which tells A from B until it counts the states.
+pub fn plain_search(level: Scene) -> PlainAnswer {
+  start = level.settled() catch _ { return :no_win_among(0) }
+  var seen = Set.of([summary(start)]), layer: List<Scene> = [start], moves = 1
+  while not layer.is_empty() {
+    var next_layer = List<Scene>()
+    for now in layer {
+      for (_, next) in plain_moves(now) {
+        if next.is_won() { return :fewest_moves(moves) }
+        if seen.has(summary(next)) { continue }
+        seen.add(summary(next))
+        next_layer.push(next)
+      }
+    }
+
+    layer = next_layer
+    moves += 1
+  }
+
+  :no_win_among(Set.of(seen.map(((a, b, food)) => ([a, b].sorted(), food))).size)
+}
+
+fn summary(now: Scene) -> (List<Int>, List<Int>, List<Int>) {
+  food = now.things.filter_map((cell, thing) => if thing is :food { cell } else { none })
+  (numbers(now.body(:a)), numbers(now.body(:b)), numbers(food).sorted())
+}
+
+fn numbers(cells: [Cell]) -> List<Int> { cells.map(cell => cell.row << 16 | cell.column) }

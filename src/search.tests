@@ -1,0 +1,53 @@
+import ./samples { plain_search, random_level, scene_of }
+
+fn check_against_plain(level: Scene) {
+  findings = search(level, none)
+  match findings.outcome {
+    :solved(moves) => {
+      expect level.is_solved_by(moves)
+      expect plain_search(level) == :fewest_moves(moves.size)
+    }
+    :unsolvable => expect plain_search(level) == :no_win_among(findings.states)
+    :gave_up => panic("there was no limit")
+  }
+}
+
+fn fewest_moves(level: Scene) -> Int? {
+  :solved(moves) = search(level, none).outcome else return none
+  expect level.is_solved_by(moves)
+  moves.size
+}
+
+test "it agrees with a plain search" {
+  set_time_limit(120s)
+  (width, height, longest) = each((5, 4, 3), (7, 5, 4))
+  check_against_plain(random_level(u64(each(0..150)), width, height, longest))
+}
+
+test "it agrees with a plain search where one has to climb on the other" {
+  check_against_plain(scene_of("....@. ...... ...... A.>>>B ######"))
+}
+
+test "a level is unsolvable if someone falls out at the start" {
+  expect search(scene_of("AB@ .##"), none) == Findings { outcome: :unsolvable, states: 0 }
+}
+
+test "it gives up only once it's over its limit" {
+  level = scene_of("....#@ >A>B#. ######")
+  all = search(level, none)
+  expect all.outcome == :unsolvable and search(level, all.states) == all
+  expect search(level, all.states - 1).outcome == :gave_up
+}
+
+// Both only have to walk along the floor, in the last columns of the scene.
+test "each size of bitboard is used up to its last cell" {
+  width = each(64, 65, 128, 129, 256, 257, 512, 513, 2048)
+  expect fewest_moves(scene_of("{"A.B@".pad_start(width, '.')} {"#".repeat(width)}")) == 4
+}
+
+// A has to eat its way through a tunnel.
+test "each size of body is used up to its last segment" {
+  length = each(32, 33, 128, 129, 600)
+  row = ">A{"*".repeat(length - 2)}@B"
+  expect fewest_moves(scene_of("{row} {"#".repeat(row.size)}")) == length
+}
