@@ -1,20 +1,38 @@
-// caterpillars [LEVEL]
+// caterpillars [OPTIONS] [LEVEL]
 //
-// Reads a level, and draws it back.
+// Reads a level, and prints its shortest solution.
 import cli
 import io
 import system
 import ./drawing
+import ./report
+import ./scene { Scene }
+import ./solver
 
-// Checks a level of the caterpillar puzzle.
+type StateLimit = Int where it >= 1, "has to be at least 1"
+
+// Finds the shortest solution to a level of the caterpillar puzzle.
 data Options {
-  level: cli.FileOrDash?,  // the drawing, which is read from standard input if no file is named
+  level: cli.FileOrDash?,   // the drawing, which is read from standard input if no file is named
+  frames: Bool,             // draw the scene after each move
+  max_states: StateLimit?,  // give up on a search once it holds more than N states
 }
 
-Options is cli.Cli { level as "LEVEL" }
+Options is cli.Cli { level as "LEVEL", max_states as "--max-states N" }
 
-fn refuse(message: Str) -> u8 {
-  io.report(2, "caterpillars: {system.unquoted_line(message)}")
+table Exit   | code: u8 {
+  solved     | 0
+  unsolvable | 1
+  trouble    | 2
+  undecided  | 3
+}
+
+fn main() -> u8 {
+  options = cli.read<Options>("caterpillars") catch e { return cli.report(e) }
+  text = read_level(options.level) catch e { return complain("{e}") }
+  level = drawing.parse(text) catch e { return complain(e.message()) }
+  exit = run(level, options) catch e { return complain("output was lost: {e}") }
+  exit.code
 }
 
 fn read_level(file: cli.FileOrDash?) -> Text {
@@ -22,10 +40,20 @@ fn read_level(file: cli.FileOrDash?) -> Text {
   reader.read_all().utf8_lossy()
 }
 
-fn main() -> u8 {
-  options = cli.read<Options>("caterpillars") catch e { return cli.report(e) }
-  text = read_level(options.level) catch e { return refuse("{e}") }
-  level = drawing.parse(text) catch e { return refuse(e.message()) }
-  Console.print(drawing.draw(level).trim_end())
-  0
+fn complain(message: Str) -> u8 {
+  io.report(Exit.trouble.code, "caterpillars: {system.unquoted_line(message)}")
+}
+
+fn run(level: Scene, options: Options) -> Exit {
+  findings = solver.solve(level, options.max_states)
+  io.write_stdout(report.headline(findings))
+  moves = match findings.outcome {
+    :solved(moves) => moves
+    :unsolvable => return :unsolvable
+    :gave_up => return :undecided
+  }
+
+  io.write_stdout(report.move_list(moves))
+  if options.frames { io.write_stdout(report.frames(level, moves)) }
+  :solved
 }

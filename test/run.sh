@@ -4,4 +4,4 @@ set -e
 
 printf 'AB@\n###\n' > level
 "$PROGRAM" level > out
-diff level out
+grep -q 'The shortest solution takes 3 moves' out
