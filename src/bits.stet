@@ -27,6 +27,12 @@ pub inline fn Bits.overlaps<n>(self, other: Bits<n>) -> Bool {
   common != 0
 }
 
+pub inline fn Bits.union<n>(self, other: Bits<n>) -> Bits<n> {
+  var both = self
+  for i in 0..n { both.words[i] |= other.words[i] }
+  both
+}
+
 pub inline fn Bits.without<n>(self, other: Bits<n>) -> Bits<n> {
   var rest = self
   for i in 0..n { rest.words[i] &= ~other.words[i] }

@@ -18,6 +18,7 @@ test "Bits agree with a list of places" (first: List<Place>, second: List<Place>
   all = List.filled_by(192, i => i)
   expect places_of(one) == all.filter(i => first.any(place => place == i))
   expect places_of(one) == all.filter(i => one.has(i))
+  expect one.union(other) == bits_at(first + second)
   expect one.overlaps(other) == first.any(place => second.has(place))
 
   var rest = copy one

@@ -27,13 +27,20 @@ pub inline fn hash(key: [u64]) -> u64 {
 
 // Adds keys that lie end to end, and appends those that are new to `added`. None may start with 0.
 pub fn KeySet.add_all(edit self, keys: [u64], edit added: List<u64>) {
-  words = @key_words
+  // Most keys are one word, and that call is compiled with no loops over a key's words.
+  if @key_words == 1 {
+    @add_sized(1, keys, edit added)
+  } else {
+    @add_sized(@key_words, keys, edit added)
+  }
+}
+
+inline fn KeySet.add_sized(edit self, words: Size, keys: [u64], edit added: List<u64>) {
+  // A large table isn't in the cache, so each key's slot is fetched some keys ahead.
+  lead = prefetch_distance * words
+  for at in 0..min(lead, keys.size) by words { @prefetch(keys[at..at + words]) }
   for at in 0..keys.size by words {
-    // A large table isn't in the cache, so start fetching a later key's slot.
-    later = at + prefetch_distance * words
-    if later < keys.size {
-      @table.prefetch(@home_slot(keys[later..later + words]) * words)
-    }
+    if at + lead < keys.size { @prefetch(keys[at + lead..at + lead + words]) }
 
     key = keys[at..at + words]
     if not @add(key) { continue }
@@ -68,5 +75,7 @@ fn KeySet.grow(edit self) {
     if smaller[at] != 0 { _ = @add(smaller[at..at + @key_words]) }
   }
 }
+
+inline fn KeySet.prefetch(self, key: [u64]) { @table.prefetch(@home_slot(key) * key.size) }
 
 inline fn KeySet.home_slot(self, key: [u64]) -> Int { Int(hash(key) >> (64 - @slot_bits)) }

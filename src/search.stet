@@ -12,7 +12,7 @@ import ./terrain { State, Terrain }
 const shard_count = 64
 
 // Repeats aren't dropped until they're collected, so a batch keeps the outboxes small.
-const batch_size = 4096
+const usual_batch_size = 4096
 
 pub type Outcome = solved(List<Move>) | unsolvable | gave_up
 
@@ -29,6 +29,7 @@ type Shard {
 }
 
 type Outbox {
+  unsorted: List<u64> = [],
   by_shard: List<List<u64>>,
   winner: Int? = none,  // This is the index of a state that's one move from a win.
 }
@@ -36,7 +37,7 @@ type Outbox {
 // Where a state is kept.
 type Place { shard: Int, index: Int }
 
-type Search<n, m> { terrain: Terrain<n>, packing: Packing, shards: List<Shard> }
+type Search<n, m> { terrain: Terrain<n>, packing: Packing, batch_size: Size, shards: List<Shard> }
 
 // Finds a shortest solution. It gives up if it still has none once it holds over `max_states`.
 pub fn search(level: Scene, max_states: Int?) -> Findings {
@@ -52,12 +53,16 @@ pub fn search(level: Scene, max_states: Int?) -> Findings {
   search_sized<2, 1>(level, max_states)
 }
 
-fn search_sized<n, m>(level: Scene, max_states: Int?) -> Findings {
+fn search_sized<n, m>(
+  level: Scene,
+  max_states: Int?,
+  batch_size: Size = usual_batch_size,
+) -> Findings {
   terrain = Terrain.of<n>(level)
   packing = Packing.of(level)
   start = terrain.state_of<m>(level) else return Findings { outcome: :unsolvable, states: 0 }
   shards = List.filled_by(shard_count, _ => Shard { seen: KeySet.new(packing.words) })
-  var sized: Search<n, m> = Search { terrain, packing, shards }
+  var sized: Search<n, m> = Search { terrain, packing, batch_size, shards }
   outcome = sized.run(start, max_states)
   Findings { outcome, states: sized.state_count() }
 }
@@ -73,8 +78,10 @@ fn Search.run<n, m>(edit self, start: State<m>, max_states: Int?) -> Outcome {
     widest = @shards.map(shard => shard.layer_size(depth)).max() else panic("there are shards")
     if widest == 0 { return :unsolvable }
 
-    for offset in 0..widest by batch_size {
-      outboxes.parallel_each((shard, edit outbox) => @expand(shard, depth, offset, edit outbox))
+    for offset in 0..widest by @batch_size {
+      outboxes.parallel_each(
+        (shard, edit outbox) => @expand(@shards[shard], depth, offset, edit outbox)
+      )
       for shard, outbox in outboxes {
         if outbox.winner is some(index) {
           return :solved(@winning_moves(start, Place { shard, index }, depth))
@@ -95,21 +102,52 @@ fn Search.run<n, m>(edit self, start: State<m>, max_states: Int?) -> Outcome {
 fn Search.state_count<n, m>(self) -> Int { @shards.sum(shard => shard.seen.size) }
 
 // Fills the outbox with all that's one move on from a batch of a shard's layer.
-fn Search.expand<n, m>(self, shard: Int, depth: Int, offset: Int, edit outbox: Outbox) {
-  for edit keys in outbox.by_shard { keys.clear() }
-  starts = @shards[shard].layer_starts
-  first = starts[depth] + offset
-  var key = List.filled(@packing.words, u64(0))
-  for index in first..min(first + batch_size, starts[depth + 1]) {
-    @terrain.each_move(@state_at(Place { shard, index }), (_, next) => {
+fn Search.expand<n, m>(self, shard: Shard, depth: Int, offset: Int, edit outbox: Outbox) {
+  first = shard.layer_starts[depth] + offset
+  end = min(first + @batch_size, shard.layer_starts[depth + 1])
+
+  // Most keys are one word, and that call is compiled with no loops over a key's words.
+  if @packing.words == 1 {
+    var key = [u64(0)]
+    @expand_range(shard.keys, first, end, edit key, edit outbox)
+  } else {
+    var key = List.filled(@packing.words, u64(0))
+    @expand_range(shard.keys, first, end, edit key, edit outbox)
+  }
+}
+
+inline fn Search.expand_range<n, m>(
+  self,
+  keys: [u64],
+  first: Int,
+  end: Int,
+  edit key: [u64],
+  edit outbox: Outbox,
+) {
+  outbox.unsorted.clear()
+  for index in first..end {
+    state = @packing.unpack<m>(keys[index * key.size..(index + 1) * key.size])
+    @terrain.each_move(state, (_, next) => {
       if next.is_won() {
         outbox.winner = index
       } else {
         @packing.pack(next, edit key)
-        edit keys = outbox.by_shard[shard_of(key)]
-        for word in key { keys.push(word) }
+        for word in key { outbox.unsorted.push(word) }
       }
     })
+  }
+
+  outbox.sort(key.size)
+}
+
+// Other cores have just read these lists, so a write to one is slow. In a loop of their own, many
+// such writes can be under way at once.
+inline fn Outbox.sort(edit self, words: Size) {
+  for edit keys in @by_shard { keys.clear() }
+  for at in 0..@unsorted.size by words {
+    key = @unsorted[at..at + words]
+    edit keys = @by_shard[shard_of(key)]
+    for word in key { keys.push(word) }
   }
 }
 

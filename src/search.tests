@@ -1,7 +1,8 @@
 import ./samples { plain_search, random_level, scene_of }
 
-fn check_against_plain(level: Scene) {
-  findings = search(level, none)
+fn check_against_plain(level: Scene) { check_findings(level, search(level, none)) }
+
+fn check_findings(level: Scene, findings: Findings) {
   match findings.outcome {
     :solved(moves) => {
       expect level.is_solved_by(moves)
@@ -28,6 +29,11 @@ test "it agrees with a plain search where one has to climb on the other" {
   check_against_plain(scene_of("....@. ...... ...... A.>>>B ######"))
 }
 
+test "a layer that takes many batches loses no state" {
+  level = random_level(u64(each(0..60)), 7, 5, 4)
+  check_findings(level, search_sized<1, 1>(level, none, batch_size: 2))
+}
+
 test "a level is unsolvable if someone falls out at the start" {
   expect search(scene_of("AB@ .##"), none) == Findings { outcome: :unsolvable, states: 0 }
 }
@@ -50,4 +56,13 @@ test "each size of body is used up to its last segment" {
   length = each(32, 33, 128, 129, 600)
   row = ">A{"*".repeat(length - 2)}@B"
   expect fewest_moves(scene_of("{row} {"#".repeat(row.size)}")) == length
+}
+
+test "it agrees with a plain search when a key takes two words" {
+  set_time_limit(120s)
+  levels = List
+    .filled_by(200, seed => random_level(u64(seed), 6, 7, 18))
+    .filter(level => Packing.of(level).words == 2)
+  expect levels.size >= 20
+  for level in levels { check_against_plain(level) }
 }

@@ -15,7 +15,7 @@ pub type Terrain<n> {
   height: Int,
   strides: Strides,
   // For each cell, a bit for each Direction that has no scenery or edge in the way.
-  exits: List<u8>,
+  exits: [u8; 64 * n],
   leaves: Bits<n>,
   holds: Bits<n>,  // The cells that are on top of scenery or a leaf, or next to bark.
   bottom_row: Bits<n>,
@@ -31,7 +31,7 @@ pub fn Terrain.of<n>(level: Scene) -> Terrain<n> {
   var terrain = Terrain {
     height: level.height,
     strides: strides_for(level.height),
-    exits: [],
+    exits: [0; 64 * n],
     leaves: Bits.empty<n>(),
     holds: Bits.empty<n>(),
     bottom_row: Bits.empty<n>(),
@@ -62,7 +62,7 @@ fn Terrain.add_cell<n>(edit self, level: Scene, cell: Cell) {
     if is_inside and thing != :rock and thing != :bark { exits |= u8(1) << Int(direction) }
   }
 
-  @exits.push(exits)
+  @exits[number] = exits
 }
 
 fn Terrain.number_of<n>(self, cell: Cell) -> CellNumber { cell.column * @height + cell.row }
@@ -110,39 +110,77 @@ inline fn Terrain.position_of<n, m>(self, state: State<m>) -> Position<n, m> {
 // Visits each move that's allowed, with the state that it leaves once everything has fallen.
 pub inline fn Terrain.each_move<n, m>(self, state: State<m>, visit: fn(Move, State<m>)) {
   before = @position_of(state)
+  occupied = before.cells[0].union(before.cells[1])
+  edible = @leaves.union(before.food)
   for who in 0..2 {
     body = state.bodies[who]
     if body.is_home() { continue }
 
-    var tail = body.head
-    body.each_cell(@strides, cell => { tail = cell })
-    var exits = @exits[body.head]
+    var tail = body.head, holds = 0
+    body.each_cell(@strides, cell => {
+      tail = cell
+      holds += Int(@holds.has(cell))
+    })
+
+    keeps_a_hold = holds > Int(@holds.has(tail))
+    is_other_safe = state.bodies[1 - who].is_home() | before.cells[1 - who].overlaps(@holds)
+
+    var exits = @free_exits(body.head, occupied)
     while exits != 0 {
-      direction = Direction.all[exits.trailing_zeros()]
+      move = Move { who: Caterpillar.all[who], direction: Direction.all[exits.trailing_zeros()] }
       exits &= exits - 1
-      target = body.head + @strides[Int(direction)]
-      if before.cells[0].has(target) or before.cells[1].has(target) { continue }
+      target = body.head + @strides[Int(move.direction)]
 
-      var after = copy before
-      if @leaves.has(target) {
-        after.state.bodies[who] = Body.home<m>()
-        after.cells[who] = Bits.empty<n>()
-      } else if before.food.has(target) {
-        after.state.bodies[who] = body.grown(direction, @strides)
-        after.state.uneaten.remove(@food_index(target))
-        after.cells[who].add(target)
-        after.food.remove(target)
-      } else {
-        after.state.bodies[who] = body.crawled(direction, @strides)
-        after.cells[who].add(target)
-        after.cells[who].remove(tail)
-      }
-
-      if @settle(edit after) {
-        visit(Move { who: Caterpillar.all[who], direction }, after.state)
+      // Most moves eat nothing and leave both with a hold, so the shift is all that they need.
+      if is_other_safe & (keeps_a_hold | @holds.has(target)) & (not edible.has(target)) {
+        crawled = body.crawled(move.direction, @strides)
+        bodies = if who == 0 { [crawled, state.bodies[1]] } else { [state.bodies[0], crawled] }
+        visit(move, State { bodies, uneaten: state.uneaten })
+      } else if @after(before, move, tail) is some(next) {
+        visit(move, next)
       }
     }
   }
+}
+
+// Returns a bit for each Direction that a head can go in. No branch here is hard to predict.
+inline fn Terrain.free_exits<n>(self, head: CellNumber, occupied: Bits<n>) -> u8 {
+  var free: u8 = 0
+  for way in 0..4 {
+    // Where there's no exit, this looks at the head's own cell, which is occupied.
+    stride = Int(@exits[head] >> way & 1) * @strides[way]
+    free |= u8(not occupied.has(head + stride)) << way
+  }
+
+  free
+}
+
+// Makes a move that isn't blocked. Returns none if someone falls out of the scene.
+inline fn Terrain.after<n, m>(
+  self,
+  before: Position<n, m>,
+  move: Move,
+  tail: CellNumber,
+) -> State<m>? {
+  who = Int(move.who)
+  body = before.state.bodies[who]
+  target = body.head + @strides[Int(move.direction)]
+  var position = copy before
+  if @leaves.has(target) {
+    position.state.bodies[who] = Body.home<m>()
+    position.cells[who] = Bits.empty<n>()
+  } else if before.food.has(target) {
+    position.state.bodies[who] = body.grown(move.direction, @strides)
+    position.state.uneaten.remove(@food_index(target))
+    position.cells[who].add(target)
+    position.food.remove(target)
+  } else {
+    position.state.bodies[who] = body.crawled(move.direction, @strides)
+    position.cells[who].add(target)
+    position.cells[who].remove(tail)
+  }
+
+  if @settle(edit position) { position.state } else { none }
 }
 
 // Drops whoever isn't held up, a row at a time. Returns false if someone falls out of the scene.
