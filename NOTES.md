@@ -24,3 +24,5 @@ The spec is a brief, so these were decided here. Each is the owner's to overrule
 
 ## Other rules
 - The same level gives the same answer on every run, on any number of cores.
+- Only a level that has a solution is checked for unnecessary pieces. A leaf is never taken away.
+- If a piece held up a caterpillar at the start, that one falls before the first move without it.

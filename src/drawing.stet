@@ -86,8 +86,8 @@ fn Marks.take_body(edit self, who: Caterpillar) -> List<Cell> {
   }
 }
 
-// Every row ends with a newline.
-pub fn draw(scene: Scene) -> Text {
+// Every row ends with a newline. The overlay's symbols are drawn in place of the scene's.
+pub fn draw(scene: Scene, overlay: [(Cell, u8)] = []) -> Text {
   var symbols = Map<Cell, u8>()
   for cell, thing in scene.things { symbols[cell] = thing.symbol }
   for who in Caterpillar.all {
@@ -96,6 +96,8 @@ pub fn draw(scene: Scene) -> Text {
       symbols[cell] = if i == 0 { who.symbol } else { arrow(cell, body[i - 1]) }
     }
   }
+
+  for (cell, symbol) in overlay { symbols[cell] = symbol }
 
   var drawing = ""
   for row in 0..scene.height {

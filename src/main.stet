@@ -1,20 +1,22 @@
 // caterpillars [OPTIONS] [LEVEL]
 //
-// Reads a level, and prints its shortest solution.
+// Reads a level, and prints its shortest solution and the scenery and food that it doesn't need.
 import cli
 import io
 import system
 import ./drawing
 import ./report
 import ./scene { Scene }
-import ./solver
+import ./solver { Piece, Verdict }
 
 type StateLimit = Int where it >= 1, "has to be at least 1"
 
-// Finds the shortest solution to a level of the caterpillar puzzle.
+// Finds the shortest solution to a level of the caterpillar puzzle, and what the level doesn't
+// need.
 data Options {
   level: cli.FileOrDash?,   // the drawing, which is read from standard input if no file is named
   frames: Bool,             // draw the scene after each move
+  solve_only: Bool,         // don't look for unnecessary scenery and food
   max_states: StateLimit?,  // give up on a search once it holds more than N states
 }
 
@@ -55,5 +57,19 @@ fn run(level: Scene, options: Options) -> Exit {
 
   io.write_stdout(report.move_list(moves))
   if options.frames { io.write_stdout(report.frames(level, moves)) }
-  :solved
+  if options.solve_only { :solved } else { audit(level, moves.size, options.max_states) }
+}
+
+// Each piece takes a search of its own, so each verdict is printed as soon as it's known.
+fn audit(level: Scene, shortest: Int, max_states: Int?) -> Exit {
+  io.write_stdout(report.audit_heading)
+  var verdicts = List<(Piece, Verdict)>()
+  for piece in solver.pieces(level) {
+    verdict = solver.judge(level, piece, max_states)
+    io.write_stdout(report.verdict_line(piece, verdict, shortest))
+    verdicts.push((piece, verdict))
+  }
+
+  io.write_stdout(report.audit_summary(level, verdicts, shortest))
+  if verdicts.any(((_, verdict)) => verdict is :undecided) { :undecided } else { :solved }
 }

@@ -7,13 +7,13 @@ fn with_level(level: Str, scene: fn()) {
 
 test "a level comes from a file or from standard input" with scenarios {
   with_level("AB@\n###\n", () => {
-    from_file = run_command("level")
+    from_file = run_command("--solve-only level")
     expect from_file == CommandResult {
       stdout: "The shortest solution takes 3 moves (3 states searched).\n  B: right\n  A: right right\n",
     }
 
-    expect run_command("", input: "AB@\n###\n") == from_file
-    expect run_command("-", input: "AB@\n###\n") == from_file
+    expect run_command("--solve-only", input: "AB@\n###\n") == from_file
+    expect run_command("--solve-only -", input: "AB@\n###\n") == from_file
   })
 }
 
@@ -28,7 +28,7 @@ test "a level that can't be read exits with 2" with scenarios {
 
 test "--frames draws the scene after each move, starting from where they land" with scenarios {
   with_level("A..\n.@B\n###\n", () => {
-    expect run_command("--frames level").stdout.ends_with("""
+    expect run_command("--frames --solve-only level").stdout.ends_with("""
 
       Start
       ...
@@ -66,5 +66,49 @@ test "a search that gives up exits with 3, and doesn't say that there's no solut
     expect run_command("--max-states 1 level")
       == CommandResult { exit_code: 3, stdout: "Undecided: gave up after 4 states.\n" }
     expect run_command("--max-states 0 level").exit_code == 2
+  })
+}
+
+test "each piece is needed, unnecessary, or unnecessary with another number of moves"
+    with scenarios {
+  with_level(".......@..\n..........\n......%..*\n.*....%...\n>A>B......\n####......\n", () => {
+    result = run_command("level")
+    expect result.exit_code == 0
+    expect result.stdout.starts_with("The shortest solution takes 22 moves")
+    expect result.stdout.ends_with("""
+
+      Solving it again without each piece of scenery or food, one at a time:
+        bark at row 3, column 7 is unnecessary
+        food at row 3, column 10 is unnecessary
+        rock at row 6, column 1 is unnecessary
+        rock at row 6, column 2 is unnecessary, but without it the level takes only 21 moves
+        rock at row 6, column 3 is unnecessary, but without it the level takes 24 moves
+      Pieces: 3 needed, 5 unnecessary, 0 undecided.
+
+      .......@..
+      ..........
+      ......x..x
+      .*....%...
+      >A>B......
+      x!!#......
+      x unnecessary   ! unnecessary, but changes the number of moves   ? undecided
+
+      """)
+  })
+}
+
+test "a level that needs all that it has isn't drawn again" with scenarios {
+  with_level("A@B\n#.#\n", () => {
+    expect run_command("level").stdout.ends_with("Pieces: 2 needed, 0 unnecessary, 0 undecided.\n")
+  })
+}
+
+// Without the first rock, B can wander off to the left, and so there are more states.
+test "a piece whose search gives up is undecided, and the exit code is 3" with scenarios {
+  with_level("...#B.@A\n########\n", () => {
+    result = run_command("--max-states 5 level")
+    expect result.exit_code == 3
+    expect result.stdout.contains("  rock at row 1, column 4 is undecided: the search gave up\n")
+    expect result.stdout.contains("\n...?B.@A\n")
   })
 }

@@ -2,6 +2,7 @@
 import ./drawing
 import ./scene { Move, Scene }
 import ./search { Findings }
+import ./solver { Piece, Verdict }
 
 pub fn headline(findings: Findings) -> Text {
   states = findings.states.with_commas() + if findings.states == 1 { " state" } else { " states" }
@@ -34,6 +35,45 @@ pub fn frames(level: Scene, moves: [Move]) -> Text {
   }
 
   text
+}
+
+pub const audit_heading =
+  "\nSolving it again without each piece of scenery or food, one at a time:\n"
+
+// A piece that's needed gets no line. `shortest` is the number of moves for the level as drawn.
+pub fn verdict_line(piece: Piece, verdict: Verdict, shortest: Int) -> Text {
+  finding = match verdict {
+    :needed => return ""
+    :undecided => "is undecided: the search gave up"
+    :unnecessary(moves) if moves.size < shortest =>
+      "is unnecessary, but without it the level takes only {move_count(moves)}"
+    :unnecessary(moves) if moves.size > shortest =>
+      "is unnecessary, but without it the level takes {move_count(moves)}"
+    :unnecessary(_) => "is unnecessary"
+  }
+
+  "  {piece.thing.name} at {piece.cell.label()} {finding}\n"
+}
+
+// Counts the verdicts, and marks the pieces that aren't known to be needed on a drawing.
+pub fn audit_summary(level: Scene, verdicts: [(Piece, Verdict)], shortest: Int) -> Text {
+  needed = verdicts.count(((_, verdict)) => verdict is :needed)
+  undecided = verdicts.count(((_, verdict)) => verdict is :undecided)
+  unnecessary = verdicts.size - needed - undecided
+  counts = "Pieces: {needed} needed, {unnecessary} unnecessary, {undecided} undecided.\n"
+  if needed == verdicts.size { return counts }
+
+  overlay = verdicts.filter_map(((piece, verdict)) => (piece.cell, try mark(verdict, shortest)))
+  legend = "x unnecessary   ! unnecessary, but changes the number of moves   ? undecided"
+  "{counts}\n{drawing.draw(level, overlay)}{legend}\n"
+}
+
+fn mark(verdict: Verdict, shortest: Int) -> u8? {
+  match verdict {
+    :unnecessary(moves) => if moves.size == shortest { 'x' } else { '!' }
+    :undecided => '?'
+    :needed => none
+  }
 }
 
 fn move_count(moves: [Move]) -> Text { moves.size.with_noun("move", "moves") }

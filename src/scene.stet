@@ -60,6 +60,19 @@ pub fn Scene.food_count(self) -> Size { @things.count((_, thing) => thing is :fo
 // The length of the longer caterpillar, if it ate everything.
 pub fn Scene.longest_possible_body(self) -> Int { max(@a.size, @b.size) + @food_count() }
 
+// Returns the scene with air at this place, and nothing else changed.
+pub fn Scene.without(self, place: Cell) -> Scene {
+  claim every cell: Cell {
+    result.things.get(cell) == if cell == place { none } else { @things.get(cell) }
+  }
+
+  claim identical(result, Scene { ..self, things: result.things })
+
+  var rest = self
+  _ = rest.things.swap_remove(place)
+  rest
+}
+
 fn is_connected(body: [Cell]) -> Bool {
   every i in 1..body.size { share_a_side(body[i - 1], body[i]) }
 }
