@@ -9,7 +9,7 @@ pub type Foul = already_home | blocked | falls_out
 
 pub fn Scene.is_won(self) -> Bool { @a.is_empty() and @b.is_empty() }
 
-// Returns whether every move is allowed, and they leave both caterpillars on the leaf.
+// Returns whether every move is allowed, and they bring both caterpillars to the leaf.
 pub fn Scene.is_solved_by(self, moves: [Move]) -> Bool {
   var now = @settled() catch _ { return false }
   for move in moves {
@@ -23,56 +23,64 @@ pub fn Scene.is_solved_by(self, moves: [Move]) -> Bool {
 pub fn Scene.after(take self, move: Move) -> Scene {
   claim if succeeds { is_at_rest(result) }
 
-  @crawled(move).settled()
+  @crawl(move)
+  @settled()
 }
 
-fn Scene.crawled(take self, move: Move) -> Scene {
-  body = @body(move.who)
+fn Scene.crawl(edit self, move: Move) {
+  // Until the mover leaves the scene, the bodies gain a segment for each thing that goes.
+  claim if succeeds and not @body(move.who).is_empty() {
+    @a.size + @b.size + @things.size == old (@a.size + @b.size + @things.size)
+  }
+
+  // Only food ever goes.
+  claim every cell, thing in old @things { thing is :food or @things.get(cell) == thing }
+
+  body = copy @body(move.who)
   head = body.first() else fail Foul.already_home
   target = head.step(move.direction)
   is_inside = 0 <= target.column < @width and 0 <= target.row < @height
   if not is_inside or @a.has(target) or @b.has(target) { fail Foul.blocked }
 
-  var things = @things, moved: List<Cell> = [target]
+  var moved: List<Cell> = [target]
   match @things.get(target) {
     some(:rock) | some(:bark) => fail Foul.blocked
     some(:leaf) => moved.clear()
     some(:food) => {
-      _ = things.swap_remove(target)
+      _ = @things.swap_remove(target)
       moved.extend(body)
     }
     none => moved.extend(body[..body.size - 1])
   }
 
-  match move.who {
-    :a => Scene { ..self, things, a: moved }
-    :b => Scene { ..self, things, b: moved }
-  }
+  if move.who is :a { @a = moved } else { @b = moved }
 }
 
 // Drops whoever isn't held up, a row at a time, until both are.
-pub fn Scene.settled(self) -> Scene {
+pub fn Scene.settled(take self) -> Scene {
   claim if succeeds { is_at_rest(result) }
 
   // Falling changes nobody's length, and a scene that's at rest stays as it is.
-  claim if succeeds { result.a.size == @a.size and result.b.size == @b.size }
-  claim if is_at_rest(self) { succeeds and result == self }
+  claim if succeeds {
+    result.a.size == old @a.size and result.b.size == old @b.size
+  }
 
-  var now = self
+  claim if is_at_rest(old self) { succeeds and result == old self }
+
   loop {
-    invariant if is_at_rest(self) { identical(now, self) }
+    invariant if is_at_rest(old self) { identical(self, old self) }
 
-    is_a_held = now.is_held(now.a, now.b)
-    is_b_held = now.is_held(now.b, now.a)
-    if is_a_held and is_b_held { return now }
+    is_a_held = @is_held(@a, @b)
+    is_b_held = @is_held(@b, @a)
+    if is_a_held and is_b_held { return self }
 
-    a = if is_a_held { now.a } else { lowered(now.a) }
-    b = if is_b_held { now.b } else { lowered(now.b) }
-    if not is_within(a, now.width, now.height) or not is_within(b, now.width, now.height) {
+    a = if is_a_held { @a } else { lowered(@a) }
+    b = if is_b_held { @b } else { lowered(@b) }
+    if not is_within(a, @width, @height) or not is_within(b, @width, @height) {
       fail Foul.falls_out
     }
 
-    now = Scene { ..now, a, b }
+    (@a, @b) = (a, b)
   }
 }
 
