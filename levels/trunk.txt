@@ -1,0 +1,7 @@
+; The trunk is out of reach until one of them has eaten.
+........@.
+.*.......*
+......%...
+......%...
+>A>B......
+####......
