@@ -22,18 +22,26 @@ data Options {
 
 Options is cli.Cli { level as "LEVEL", max_states as "--max-states N" }
 
-table Exit   | code: u8 {
-  solved     | 0
-  unsolvable | 1
-  trouble    | 2
-  undecided  | 3
+table Exit    | code: u8 {
+  solved      | 0
+  unsolvable  | 1
+  trouble     | 2
+  undecided   | 3
+  reader_gone | 141  // This is what a shell reports for a closed pipe, as with `| head`.
 }
 
 fn main() -> u8 {
   options = cli.read<Options>("caterpillars") catch e { return cli.report(e) }
   text = read_level(options.level) catch e { return complain("{e}") }
   level = drawing.parse(text) catch e { return complain(e.message()) }
-  exit = run(level, options) catch e { return complain("output was lost: {e}") }
+  exit = run(level, options) catch e {
+    return if e.reason is :closed {
+      Exit.reader_gone.code
+    } else {
+      complain("output was lost: {e}")
+    }
+  }
+
   exit.code
 }
 

@@ -1,5 +1,5 @@
 // These tests run the real main on a simulated machine.
-import server/scenarios { CommandResult, run_command }
+import server/scenarios { CommandResult, run_command, start_command }
 
 fn with_level(level: Str, scene: fn()) {
   scenarios.run(main, autostart: false, files: [("level", level)], scene)
@@ -110,5 +110,13 @@ test "a piece whose search gives up is undecided, and the exit code is 3" with s
     expect result.exit_code == 3
     expect result.stdout.contains("  rock at row 1, column 4 is undecided: the search gave up\n")
     expect result.stdout.contains("\n...?B.@A\n")
+  })
+}
+
+test "a reader that goes away ends the command with 141" with scenarios {
+  with_level("AB@\n###\n", () => {
+    process = start_command("level")
+    process.close_output()
+    expect process.wait_for_exit(1m) == 141
   })
 }
