@@ -1,5 +1,5 @@
 // The rules of the puzzle, written plainly, a cell at a time. The search has a fast version of its
-// own, which shares no code with this one, and its answers are played back here.
+// own, which calls none of these functions, and its answers are played back here.
 part of scene
 
 pub data Move { who: Caterpillar, direction: Direction }
