@@ -1,0 +1,14 @@
+; The leaf is so high that they need all the food.
+..................
+..................
+..........@.......
+..................
+..................
+...###............
+..................
+..................
+.####.%..*........
+.....#%.....%.*...
+......%.....%.....
+>>A.>>>B.*........
+##########..######

@@ -1,0 +1,12 @@
+; Two gaps, two trunks and a ledge under the leaf.
+..................
+...............@..
+..................
+..........%.......
+....*.....%..##...
+...###....%.......
+........*.........
+..%...........*...
+..%.....##........
+>>A..*.......B<<..
+######..####..####
