@@ -64,7 +64,7 @@ test "a search that gives up exits with 3, and doesn't say that there's no solut
     with scenarios {
   with_level("A.B...@\n#######\n", () => {
     expect run_command("--max-states 1 level")
-      == CommandResult { exit_code: 3, stdout: "Undecided: gave up after 4 states.\n" }
+      == CommandResult { exit_code: 3, stdout: "Undecided: gave up after 3 states.\n" }
     expect run_command("--max-states 0 level").exit_code == 2
   })
 }
@@ -103,13 +103,22 @@ test "a level that needs all that it has isn't drawn again" with scenarios {
   })
 }
 
-// Without the first rock, B can wander off to the left, and so there are more states.
+// Without the food there's no solution, and it takes all 16 states to show that.
 test "a piece whose search gives up is undecided, and the exit code is 3" with scenarios {
+  with_level("........\n>A*...@B\n###..###\n", () => {
+    result = run_command("--max-states 12 level")
+    expect result.exit_code == 3
+    expect result.stdout.contains("  food at row 2, column 3 is undecided: the search gave up\n")
+    expect result.stdout.contains("\n>A?...@B\n")
+  })
+}
+
+// Without the first rock, B could wander off to the left.
+test "states that lead away from the leaf don't use up --max-states" with scenarios {
   with_level("...#B.@A\n########\n", () => {
     result = run_command("--max-states 5 level")
-    expect result.exit_code == 3
-    expect result.stdout.contains("  rock at row 1, column 4 is undecided: the search gave up\n")
-    expect result.stdout.contains("\n...?B.@A\n")
+    expect result.exit_code == 0
+    expect result.stdout.contains("  rock at row 1, column 4 is unnecessary\n")
   })
 }
 

@@ -1,43 +1,57 @@
-// A breadth-first search over packed states, on all cores.
+// An A* search over packed states, on all cores.
 //
-// The states are divided into shards by their hash, and are expanded in batches of two phases.
-// First each shard works out where its states lead, and sorts the results into an outbox. Then each
-// shard collects the results that belong to it. A thread only edits its own outbox or its own
-// shard, so there are no locks, and the answer is the same on any number of cores.
+// A state's cost is the moves that lead to it plus the estimate of those that it still needs. No
+// move lowers that, so if states are taken in order of cost, the first win is a shortest solution.
+//
+// The states are divided into shards by their hash, and are expanded in rounds. In a round, each
+// shard collects the states that were sent to it, expands those that are new, and sends on a batch
+// of the cheapest that it has found. A thread only edits its own shard, so there are no locks, and
+// the answer is the same on any number of cores.
+import ./estimate { Estimate }
 import ./key_set { KeySet }
 import ./packing { Packing }
 import ./scene { Move, Scene }
 import ./terrain { State, Terrain }
 
-const shard_count = 64
+const shard_count = 16
 
-// Repeats aren't dropped until they're collected, so a batch keeps the outboxes small.
-const usual_batch_size = 4096
+// A batch takes the newest states, so small batches head straight for the leaf, while large ones
+// keep the cores busy. They grow with the search.
+const smallest_batch = 16
+const largest_batch = 4096
+
+// A round with fewer words than this takes less time than waking the other cores.
+const words_for_all_cores = 2048
 
 pub type Outcome = solved(List<Move>) | unsolvable | gave_up
 
 pub data Findings { outcome: Outcome, states: Int }
 
+// The keys that one shard has for each shard.
+type Outbox = List<List<u64>>
+
 type Shard {
   seen: KeySet,
-  keys: List<u64> = [],  // These are in the order that they were found.
-  // A state only records which shard its parent is in, which takes one byte. The parent is found
-  // again by expanding one layer of that shard.
-  parent_shards: List<u8> = [],
-  // The states that are d moves from the start are at `layer_starts[d]..layer_starts[d + 1]`.
-  layer_starts: List<Int> = [0],
-}
-
-type Outbox {
-  unsorted: List<u64> = [],
-  by_shard: List<List<u64>>,
+  keys: List<u64> = [],  // These are in the order that they were expanded.
+  // Round r expanded the states at `round_starts[r]..round_starts[r + 1]`.
+  round_starts: List<Int> = [0],
+  // What those states lead to, by how much more it costs than the states of this round. Repeats
+  // aren't dropped until they're collected, and the costliest states never are.
+  waiting: List<List<u64>> = [[]],
+  inbox: List<u64> = [],
+  outbox: Outbox = List.filled(shard_count, []),
   winner: Int? = none,  // This is the index of a state that's one move from a win.
 }
 
-// Where a state is kept.
-type Place { shard: Int, index: Int }
+// All that the shards share.
+type Puzzle<n, m> { terrain: Terrain<n>, estimate: Estimate, packing: Packing }
 
-type Search<n, m> { terrain: Terrain<n>, packing: Packing, batch_size: Size, shards: List<Shard> }
+type Search<n, m> {
+  puzzle: Puzzle<n, m>,
+  shards: List<Shard>,
+  sent: List<Outbox>,  // Each shard's outbox from the round before.
+  round_costs: List<Int> = [],
+}
 
 // Finds a shortest solution. It gives up if it still has none once it holds over `max_states`.
 pub fn search(level: Scene, max_states: Int?) -> Findings {
@@ -53,166 +67,173 @@ pub fn search(level: Scene, max_states: Int?) -> Findings {
   search_sized<2, 1>(level, max_states)
 }
 
-fn search_sized<n, m>(
-  level: Scene,
-  max_states: Int?,
-  batch_size: Size = usual_batch_size,
-) -> Findings {
+fn search_sized<n, m>(level: Scene, max_states: Int?, max_batch: Size = largest_batch) -> Findings {
   terrain = Terrain.of<n>(level)
   packing = Packing.of(level)
   start = terrain.state_of<m>(level) else return Findings { outcome: :unsolvable, states: 0 }
-  shards = List.filled_by(shard_count, _ => Shard { seen: KeySet.new(packing.words) })
-  var sized: Search<n, m> = Search { terrain, packing, batch_size, shards }
-  outcome = sized.run(start, max_states)
+  puzzle: Puzzle<n, m> = Puzzle { estimate: Estimate.of(terrain), terrain, packing }
+  var sized = Search {
+    puzzle,
+    shards: List.filled_by(shard_count, _ => Shard { seen: KeySet.new(packing.words) }),
+    sent: List.filled(shard_count, List.filled(shard_count, [])),
+  }
+
+  outcome = sized.run(start, max_states, max_batch)
   Findings { outcome, states: sized.state_count() }
 }
 
-fn Search.run<n, m>(edit self, start: State<m>, max_states: Int?) -> Outcome {
-  key = @key_of(start)
-  @shards[shard_of(key)].collect(key, shard_of(key))
-
-  var outboxes = List.filled(shard_count, Outbox { by_shard: List.filled(shard_count, []) })
-  var depth = 0
+fn Search.run<n, m>(edit self, start: State<m>, max_states: Int?, max_batch: Size) -> Outcome {
+  var cost = @puzzle.estimate.of_state(start)
+  @shards[0].waiting[0] = @puzzle.key_of(start)
   loop {
-    for edit shard in @shards { shard.layer_starts.push(shard.seen.size) }
-    widest = @shards.map(shard => shard.layer_size(depth)).max() else panic("there are shards")
-    if widest == 0 { return :unsolvable }
-
-    for offset in 0..widest by @batch_size {
-      outboxes.parallel_each(
-        (shard, edit outbox) => @expand(@shards[shard], depth, offset, edit outbox)
-      )
-      for shard, outbox in outboxes {
-        if outbox.winner is some(index) {
-          return :solved(@winning_moves(start, Place { shard, index }, depth))
-        }
+    batch = min(smallest_batch + @state_count() / (16 * shard_count), max_batch)
+    @run_round(cost, batch)
+    for shard in @shards {
+      if shard.winner is some(index) {
+        return :solved(@winning_moves(start, @puzzle.state_at(shard, index), cost))
       }
-
-      @shards.parallel_each((own, edit shard) => {
-        for sender, outbox in outboxes { shard.collect(outbox.by_shard[own], sender) }
-      })
-
-      if max_states is some(limit) and @state_count() > limit { return :gave_up }
     }
 
-    depth += 1
+    if max_states is some(limit) and @state_count() > limit { return :gave_up }
+    if @words_sent() > 0 { continue }
+    if @shards.all(shard => shard.waiting.size == 1) { return :unsolvable }
+    for edit shard in @shards {
+      if shard.waiting.size > 1 { shard.waiting.remove(0) }
+    }
+
+    cost += 1
   }
 }
 
 fn Search.state_count<n, m>(self) -> Int { @shards.sum(shard => shard.seen.size) }
 
-// Fills the outbox with all that's one move on from a batch of a shard's layer.
-fn Search.expand<n, m>(self, shard: Shard, depth: Int, offset: Int, edit outbox: Outbox) {
-  first = shard.layer_starts[depth] + offset
-  end = min(first + @batch_size, shard.layer_starts[depth + 1])
+fn Search.words_sent<n, m>(self) -> Int { @sent.sum(outbox => outbox.sum(keys => keys.size)) }
 
-  // Most keys are one word, and that call is compiled with no loops over a key's words.
-  if @packing.words == 1 {
-    var key = [u64(0)]
-    @expand_range(shard.keys, first, end, edit key, edit outbox)
+fn Search.run_round<n, m>(edit self, cost: Int, batch: Size) {
+  if @words_sent() < words_for_all_cores {
+    for own, edit shard in @shards { shard.run_round(@puzzle, @sent, own, batch) }
   } else {
-    var key = List.filled(@packing.words, u64(0))
-    @expand_range(shard.keys, first, end, edit key, edit outbox)
+    @shards.parallel_each((own, edit shard) => shard.run_round(@puzzle, @sent, own, batch))
+  }
+
+  for own, edit shard in @shards { swap(edit @sent[own], edit shard.outbox) }
+  @round_costs.push(cost)
+}
+
+fn Shard.run_round<n, m>(edit self, puzzle: Puzzle<n, m>, sent: [Outbox], own: Int, batch: Size) {
+  first = @seen.size
+  @inbox.clear()
+  for outbox in sent { @inbox.extend(outbox[own]) }
+  @seen.add_all(@inbox, edit @keys)
+  @round_starts.push(@seen.size)
+
+  // Most keys are one word, and those calls are compiled with no loops over a key's words.
+  if puzzle.packing.words == 1 {
+    var key = [u64(0)]
+    @expand(puzzle, first, edit key)
+    @send(batch, 1)
+  } else {
+    var key = List.filled(puzzle.packing.words, u64(0))
+    @expand(puzzle, first, edit key)
+    @send(batch, key.size)
   }
 }
 
-inline fn Search.expand_range<n, m>(
-  self,
-  keys: [u64],
-  first: Int,
-  end: Int,
-  edit key: [u64],
-  edit outbox: Outbox,
-) {
-  outbox.unsorted.clear()
-  for index in first..end {
-    state = @packing.unpack<m>(keys[index * key.size..(index + 1) * key.size])
-    @terrain.each_move(state, (_, next) => {
+// Expands the states from index `first` on. `key` is scratch space.
+inline fn Shard.expand<n, m>(edit self, puzzle: Puzzle<n, m>, first: Int, edit key: [u64]) {
+  for index in first..@seen.size {
+    state = puzzle.packing.unpack<m>(@keys.chunk(index, key.size))
+    estimate = puzzle.estimate.of_state(state)
+    puzzle.terrain.each_move(state, (_, next) => {
       if next.is_won() {
-        outbox.winner = index
+        @winner = index
       } else {
-        @packing.pack(next, edit key)
-        for word in key { outbox.unsorted.push(word) }
+        extra = 1 + puzzle.estimate.of_state(next) - estimate
+        while @waiting.size <= extra { @waiting.push([]) }
+        puzzle.packing.pack(next, edit key)
+        for word in key { @waiting[extra].push(word) }
       }
     })
   }
-
-  outbox.sort(key.size)
 }
 
 // Other cores have just read these lists, so a write to one is slow. In a loop of their own, many
 // such writes can be under way at once.
-inline fn Outbox.sort(edit self, words: Size) {
-  for edit keys in @by_shard { keys.clear() }
-  for at in 0..@unsorted.size by words {
-    key = @unsorted[at..at + words]
-    edit keys = @by_shard[shard_of(key)]
+inline fn Shard.send(edit self, batch: Size, words: Size) {
+  for edit keys in @outbox { keys.clear() }
+  edit cheapest = @waiting[0]
+  kept = max(cheapest.size - batch * words, 0)
+  for at in kept..cheapest.size by words {
+    key = cheapest[at..at + words]
+    edit keys = @outbox[shard_of(key)]
     for word in key { keys.push(word) }
   }
+
+  cheapest.truncate(kept)
 }
 
-// Traces the winner's ancestors back to the start, and then plays forward through them. Keys don't
-// say which caterpillar is which, so the moves can only be named on the way forward.
-fn Search.winning_moves<n, m>(self, start: State<m>, winner: Place, depth: Int) -> List<Move> {
-  var path = List<Place>(), place = winner
-  for parent_depth in reverse 0..depth {
-    path.push(place)
-    place = @parent_of(place, parent_depth)
-  }
-
+// Plays forward through the winner's ancestors. Keys don't say which caterpillar is which, so the
+// moves can only be named on the way forward.
+fn Search.winning_moves<n, m>(self, start: State<m>, winner: State<m>, cost: Int) -> List<Move> {
   var moves = List<Move>(), state = start
-  for step in reverse path {
-    (move, next) = @move_to(state, @key_at(step)) else panic("a parent leads to its child")
+  for step in reverse @lineage(winner, cost)[..cost - 1] {
+    (move, next) = @puzzle.move_to(state, step) else panic("a parent leads to its child")
     moves.push(move)
     state = next
   }
 
-  (last, _) = @moves_from(state).first_where(((_, next)) => next.is_won())
+  (last, _) = @puzzle.moves_from(state).first_where(((_, next)) => next.is_won())
     else panic("the winner has a move that wins")
   moves + [last]
 }
 
-fn Search.parent_of<n, m>(self, child: Place, parent_depth: Int) -> Place {
-  shard = Int(@shards[child.shard].parent_shards[child.index])
-  starts = @shards[shard].layer_starts
-  for index in starts[parent_depth]..starts[parent_depth + 1] {
-    parent = Place { shard, index }
-    if @move_to(@state_at(parent), @key_at(child)) is not none { return parent }
+// Lists the states from the winner back to the start. To save memory, no state records its parent.
+// But a parent is expanded before its child, so one pass back through the rounds finds them all.
+fn Search.lineage<n, m>(self, winner: State<m>, cost: Int) -> List<State<m>> {
+  var lineage: List<State<m>> = [winner], child = winner
+  for round, round_cost in reverse @round_costs {
+    for shard in @shards {
+      for index in shard.round_starts[round]..shard.round_starts[round + 1] {
+        state = @puzzle.state_at(shard, index)
+        moves_to_state = round_cost - @puzzle.estimate.of_state(state)
+        moves_to_child = cost - lineage.size
+        if moves_to_state + 1 == moves_to_child and @puzzle.move_to(state, child) is not none {
+          lineage.push(state)
+          child = state
+        }
+      }
+    }
   }
 
-  panic("every state but the start has a parent")
+  lineage
 }
 
-fn Search.move_to<n, m>(self, state: State<m>, key: [u64]) -> (Move, State<m>)? {
+// Finds a move that leads to `child`, or to the same state with the caterpillars swapped.
+fn Puzzle.move_to<n, m>(self, state: State<m>, child: State<m>) -> (Move, State<m>)? {
+  // The one that doesn't move keeps its shape, which is quick to test.
+  is_shape_kept = state.bodies.any(
+    was => child.bodies.any(now => now.length == was.length and now.turns == was.turns)
+  )
+  if not is_shape_kept { return none }
+
+  key = @key_of(child)
   @moves_from(state).first_where(((_, next)) => @key_of(next) == key)
 }
 
-fn Search.moves_from<n, m>(self, state: State<m>) -> List<(Move, State<m>)> {
+fn Puzzle.moves_from<n, m>(self, state: State<m>) -> List<(Move, State<m>)> {
   var moves = List<(Move, State<m>)>()
   @terrain.each_move(state, (move, next) => moves.push((move, next)))
   moves
 }
 
-fn Search.key_of<n, m>(self, state: State<m>) -> List<u64> {
+fn Puzzle.key_of<n, m>(self, state: State<m>) -> List<u64> {
   var key = List.filled(@packing.words, u64(0))
   @packing.pack(state, edit key)
   key
 }
 
-inline fn Search.key_at<n, m>(self, place: Place) -> [u64] {
-  at = place.index * @packing.words
-  @shards[place.shard].keys[at..at + @packing.words]
+inline fn Puzzle.state_at<n, m>(self, shard: Shard, index: Int) -> State<m> {
+  @packing.unpack<m>(shard.keys.chunk(index, @packing.words))
 }
-
-inline fn Search.state_at<n, m>(self, place: Place) -> State<m> {
-  @packing.unpack<m>(@key_at(place))
-}
-
-fn Shard.collect(edit self, keys: [u64], sender: Int) {
-  @seen.add_all(keys, edit @keys)
-  @parent_shards.grow_to(@seen.size, u8(sender))
-}
-
-fn Shard.layer_size(self, depth: Int) -> Int { @layer_starts[depth + 1] - @layer_starts[depth] }
 
 inline fn shard_of(key: [u64]) -> Int { Int(key_set.hash(key) % shard_count) }

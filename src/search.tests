@@ -29,9 +29,9 @@ test "it agrees with a plain search where one has to climb on the other" {
   check_against_plain(scene_of("....@. ...... ...... A.>>>B ######"))
 }
 
-test "a layer that takes many batches loses no state" {
+test "a cost that takes many batches loses no state" {
   level = random_level(u64(each(0..60)), 7, 5, 4)
-  check_findings(level, search_sized<1, 1>(level, none, batch_size: 2))
+  check_findings(level, search_sized<1, 1>(level, none, max_batch: 1))
 }
 
 test "a level is unsolvable if someone falls out at the start" {

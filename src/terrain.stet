@@ -16,8 +16,8 @@ pub type Terrain<n> {
   strides: Strides,
   // For each cell, a bit for each Direction that has no scenery or edge in the way.
   exits: [u8; 64 * n],
-  leaves: Bits<n>,
-  holds: Bits<n>,  // The cells that are on top of scenery or a leaf, or next to bark.
+  pub readonly leaves: Bits<n>,
+  pub readonly holds: Bits<n>,  // The cells that are on top of scenery or a leaf, or next to bark.
   bottom_row: Bits<n>,
   food: List<CellNumber>,
 }
@@ -66,6 +66,12 @@ fn Terrain.add_cell<n>(edit self, level: Scene, cell: Cell) {
 }
 
 fn Terrain.number_of<n>(self, cell: Cell) -> CellNumber { cell.column * @height + cell.row }
+
+// Returns none if there's scenery or an edge in the way.
+pub fn Terrain.neighbor<n>(self, cell: CellNumber, direction: Direction) -> CellNumber? {
+  way = Int(direction)
+  if @exits[cell] >> way & 1 == 0 { none } else { cell + @strides[way] }
+}
 
 // Encodes a scene of this terrain once it has come to rest. Returns none if someone falls out.
 pub fn Terrain.state_of<n, m>(self, scene: Scene) -> State<m>? {

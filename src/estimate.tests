@@ -1,0 +1,36 @@
+import random
+import ./samples { plain_moves, random_level, scene_of }
+import ./scene { Scene }
+
+fn estimate_for(level: Scene, now: Scene) -> Int {
+  terrain = Terrain.of<2>(level)
+  Estimate.of(terrain).of_state(terrain.state_of<1>(now) else panic("nobody falls out"))
+}
+
+fn at_start(rows: Str) -> Int { estimate_for(scene_of(rows), scene_of(rows)) }
+
+test "it goes around rock, and counts nothing for a fall" {
+  expect at_start("A.B.@ #####") == 4 + 2
+  expect at_start(".... A#@B ####") == 4 + 1
+  expect at_start("A... #... .... ..@B ####") == 2 + 1
+}
+
+test "a head that's walled off from every leaf counts nothing" {
+  expect at_start("A#@.B #####") == 2
+}
+
+test "no move of the plain rules lowers it by more than 1, and a win needs no more" (seed: u64) {
+  (width, height) = each((5, 4), (7, 6), (12, 10))
+  level = random_level(seed, width, height, 5)
+  start = level.settled() catch _ { return }
+  var rng = random.new(seed), now = start
+  for _ in 0..20 {
+    moves = plain_moves(now)
+    for (_, next) in moves {
+      expect estimate_for(level, next) >= estimate_for(level, now) - 1
+      if next.is_won() { expect estimate_for(level, next) == 0 }
+    }
+
+    now = if moves.is_empty() { start } else { moves[rng.below(moves.size)].1 }
+  }
+}
