@@ -6,7 +6,8 @@ import io
 import system
 import ./drawing
 import ./report
-import ./scene { Scene }
+import ./scene { Move, Scene }
+import ./search { Limits }
 import ./solver { Piece, Verdict }
 
 type StateLimit = Int where it >= 1, "has to be at least 1"
@@ -55,7 +56,7 @@ fn complain(message: Str) -> u8 {
 }
 
 fn run(level: Scene, options: Options) -> Exit {
-  findings = solver.solve(level, options.max_states)
+  findings = solver.solve(level, Limits { max_states: options.max_states })
   io.write_stdout(report.headline(findings))
   moves = match findings.outcome {
     :solved(moves) => moves
@@ -65,18 +66,22 @@ fn run(level: Scene, options: Options) -> Exit {
 
   io.write_stdout(report.move_list(moves))
   if options.frames { io.write_stdout(report.frames(level, moves)) }
-  if options.solve_only { :solved } else { audit(level, moves.size, options.max_states) }
+  if options.solve_only {
+    :solved
+  } else {
+    audit(level, moves, findings.states, options.max_states)
+  }
 }
 
-// Each piece takes a search of its own, so each verdict is printed as soon as it's known.
-fn audit(level: Scene, shortest: Int, max_states: Int?) -> Exit {
+// A piece can take a long search, so the verdicts are printed as they come.
+fn audit(level: Scene, solution: [Move], states: Int, max_states: Int?) -> Exit {
   io.write_stdout(report.audit_heading)
+  shortest = solution.size
   var verdicts = List<(Piece, Verdict)>()
-  for piece in solver.pieces(level) {
-    verdict = solver.judge(level, piece, max_states)
+  solver.judge_each(level, solution, states, max_states, (piece, verdict) => {
     io.write_stdout(report.verdict_line(piece, verdict, shortest))
     verdicts.push((piece, verdict))
-  }
+  })
 
   io.write_stdout(report.audit_summary(level, verdicts, shortest))
   if verdicts.any(((_, verdict)) => verdict is :undecided) { :undecided } else { :solved }

@@ -27,6 +27,11 @@ pub type Outcome = solved(List<Move>) | unsolvable | gave_up
 
 pub data Findings { outcome: Outcome, states: Int }
 
+pub data Limits {
+  max_states: Int? = none,  // The search gives up if it holds more than this, and has no solution.
+  max_moves: Int? = none,   // A solution that's longer than this doesn't count.
+}
+
 // The keys that one shard has for each shard.
 type Outbox = List<List<u64>>
 
@@ -46,6 +51,11 @@ type Shard {
 // All that the shards share.
 type Puzzle<n, m> { terrain: Terrain<n>, estimate: Estimate, packing: Packing }
 
+type Round {
+  batch: Size,       // How many states each shard sends on.
+  spare_moves: Int,  // A state that adds more than this to the cost is dropped.
+}
+
 type Search<n, m> {
   puzzle: Puzzle<n, m>,
   shards: List<Shard>,
@@ -53,21 +63,21 @@ type Search<n, m> {
   round_costs: List<Int> = [],
 }
 
-// Finds a shortest solution. It gives up if it still has none once it holds over `max_states`.
-pub fn search(level: Scene, max_states: Int?) -> Findings {
+// Finds a shortest solution.
+pub fn search(level: Scene, limits: Limits) -> Findings {
   // Each size of bitboard and of body gets its own machine code.
   cells = level.width * level.height
   length = level.longest_possible_body()
-  if length > 128 { return search_sized<64, 128>(level, max_states) }
-  if length > 32 { return search_sized<64, 4>(level, max_states) }
-  if cells > 1024 { return search_sized<64, 1>(level, max_states) }
-  if cells > 512 { return search_sized<16, 1>(level, max_states) }
-  if cells > 256 { return search_sized<8, 1>(level, max_states) }
-  if cells > 128 { return search_sized<4, 1>(level, max_states) }
-  search_sized<2, 1>(level, max_states)
+  if length > 128 { return search_sized<64, 128>(level, limits) }
+  if length > 32 { return search_sized<64, 4>(level, limits) }
+  if cells > 1024 { return search_sized<64, 1>(level, limits) }
+  if cells > 512 { return search_sized<16, 1>(level, limits) }
+  if cells > 256 { return search_sized<8, 1>(level, limits) }
+  if cells > 128 { return search_sized<4, 1>(level, limits) }
+  search_sized<2, 1>(level, limits)
 }
 
-fn search_sized<n, m>(level: Scene, max_states: Int?, max_batch: Size = largest_batch) -> Findings {
+fn search_sized<n, m>(level: Scene, limits: Limits, max_batch: Size = largest_batch) -> Findings {
   terrain = Terrain.of<n>(level)
   packing = Packing.of(level)
   start = terrain.state_of<m>(level) else return Findings { outcome: :unsolvable, states: 0 }
@@ -78,23 +88,27 @@ fn search_sized<n, m>(level: Scene, max_states: Int?, max_batch: Size = largest_
     sent: List.filled(shard_count, List.filled(shard_count, [])),
   }
 
-  outcome = sized.run(start, max_states, max_batch)
+  outcome = sized.run(start, limits, max_batch)
   Findings { outcome, states: sized.state_count() }
 }
 
-fn Search.run<n, m>(edit self, start: State<m>, max_states: Int?, max_batch: Size) -> Outcome {
+fn Search.run<n, m>(edit self, start: State<m>, limits: Limits, max_batch: Size) -> Outcome {
   var cost = @puzzle.estimate.of_state(start)
   @shards[0].waiting[0] = @puzzle.key_of(start)
   loop {
+    spare_moves = (limits.max_moves else Int.max_value()) - cost
+    if spare_moves < 0 { return :unsolvable }
+
     batch = min(smallest_batch + @state_count() / (16 * shard_count), max_batch)
-    @run_round(cost, batch)
+    @run_round(Round { batch, spare_moves })
+    @round_costs.push(cost)
     for shard in @shards {
       if shard.winner is some(index) {
         return :solved(@winning_moves(start, @puzzle.state_at(shard, index), cost))
       }
     }
 
-    if max_states is some(limit) and @state_count() > limit { return :gave_up }
+    if limits.max_states is some(limit) and @state_count() > limit { return :gave_up }
     if @words_sent() > 0 { continue }
     if @shards.all(shard => shard.waiting.size == 1) { return :unsolvable }
     for edit shard in @shards {
@@ -109,18 +123,17 @@ fn Search.state_count<n, m>(self) -> Int { @shards.sum(shard => shard.seen.size)
 
 fn Search.words_sent<n, m>(self) -> Int { @sent.sum(outbox => outbox.sum(keys => keys.size)) }
 
-fn Search.run_round<n, m>(edit self, cost: Int, batch: Size) {
+fn Search.run_round<n, m>(edit self, round: Round) {
   if @words_sent() < words_for_all_cores {
-    for own, edit shard in @shards { shard.run_round(@puzzle, @sent, own, batch) }
+    for own, edit shard in @shards { shard.run_round(@puzzle, @sent, own, round) }
   } else {
-    @shards.parallel_each((own, edit shard) => shard.run_round(@puzzle, @sent, own, batch))
+    @shards.parallel_each((own, edit shard) => shard.run_round(@puzzle, @sent, own, round))
   }
 
   for own, edit shard in @shards { swap(edit @sent[own], edit shard.outbox) }
-  @round_costs.push(cost)
 }
 
-fn Shard.run_round<n, m>(edit self, puzzle: Puzzle<n, m>, sent: [Outbox], own: Int, batch: Size) {
+fn Shard.run_round<n, m>(edit self, puzzle: Puzzle<n, m>, sent: [Outbox], own: Int, round: Round) {
   first = @seen.size
   @inbox.clear()
   for outbox in sent { @inbox.extend(outbox[own]) }
@@ -130,25 +143,31 @@ fn Shard.run_round<n, m>(edit self, puzzle: Puzzle<n, m>, sent: [Outbox], own: I
   // Most keys are one word, and those calls are compiled with no loops over a key's words.
   if puzzle.packing.words == 1 {
     var key = [u64(0)]
-    @expand(puzzle, first, edit key)
-    @send(batch, 1)
+    @expand(puzzle, first, round.spare_moves, edit key)
+    @send(round.batch, 1)
   } else {
     var key = List.filled(puzzle.packing.words, u64(0))
-    @expand(puzzle, first, edit key)
-    @send(batch, key.size)
+    @expand(puzzle, first, round.spare_moves, edit key)
+    @send(round.batch, key.size)
   }
 }
 
 // Expands the states from index `first` on. `key` is scratch space.
-inline fn Shard.expand<n, m>(edit self, puzzle: Puzzle<n, m>, first: Int, edit key: [u64]) {
+inline fn Shard.expand<n, m>(
+  edit self,
+  puzzle: Puzzle<n, m>,
+  first: Int,
+  spare_moves: Int,
+  edit key: [u64],
+) {
   for index in first..@seen.size {
     state = puzzle.packing.unpack<m>(@keys.chunk(index, key.size))
     estimate = puzzle.estimate.of_state(state)
     puzzle.terrain.each_move(state, (_, next) => {
+      extra = 1 + puzzle.estimate.of_state(next) - estimate
       if next.is_won() {
         @winner = index
-      } else {
-        extra = 1 + puzzle.estimate.of_state(next) - estimate
+      } else if extra <= spare_moves {
         while @waiting.size <= extra { @waiting.push([]) }
         puzzle.packing.pack(next, edit key)
         for word in key { @waiting[extra].push(word) }

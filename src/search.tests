@@ -1,6 +1,6 @@
 import ./samples { plain_search, random_level, scene_of }
 
-fn check_against_plain(level: Scene) { check_findings(level, search(level, none)) }
+fn check_against_plain(level: Scene) { check_findings(level, search(level, Limits {})) }
 
 fn check_findings(level: Scene, findings: Findings) {
   match findings.outcome {
@@ -14,7 +14,7 @@ fn check_findings(level: Scene, findings: Findings) {
 }
 
 fn fewest_moves(level: Scene) -> Int? {
-  :solved(moves) = search(level, none).outcome else return none
+  :solved(moves) = search(level, Limits {}).outcome else return none
   expect level.is_solved_by(moves)
   moves.size
 }
@@ -31,18 +31,26 @@ test "it agrees with a plain search where one has to climb on the other" {
 
 test "a cost that takes many batches loses no state" {
   level = random_level(u64(each(0..60)), 7, 5, 4)
-  check_findings(level, search_sized<1, 1>(level, none, max_batch: 1))
+  check_findings(level, search_sized<1, 1>(level, Limits {}, max_batch: 1))
 }
 
 test "a level is unsolvable if someone falls out at the start" {
-  expect search(scene_of("AB@ .##"), none) == Findings { outcome: :unsolvable, states: 0 }
+  expect search(scene_of("AB@ .##"), Limits {}) == Findings { outcome: :unsolvable, states: 0 }
 }
 
 test "it gives up only once it's over its limit" {
   level = scene_of("....#@ >A>B#. ######")
-  all = search(level, none)
-  expect all.outcome == :unsolvable and search(level, all.states) == all
-  expect search(level, all.states - 1).outcome == :gave_up
+  all = search(level, Limits {})
+  expect all.outcome == :unsolvable and search(level, Limits { max_states: all.states }) == all
+  expect search(level, Limits { max_states: all.states - 1 }).outcome == :gave_up
+}
+
+test "a limit on the moves rules out just the solutions that are longer" {
+  level = random_level(u64(each(0..150)), 7, 5, 4)
+  fewest = fewest_moves(level) else return
+  expect search(level, Limits { max_moves: fewest - 1 }).outcome == :unsolvable
+  expect search(level, Limits { max_moves: fewest + each(0, 1, 2) }).outcome is :solved(moves)
+    and moves.size == fewest
 }
 
 // Both only have to walk along the floor, in the last columns of the scene.

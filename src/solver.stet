@@ -1,12 +1,17 @@
 // The answers that a designer is given. The search proposes them, and the plain rules check them.
-import ./grid { Cell }
+import parallel
+import ./grid { Cell, Direction }
 import ./scene { Move, Scene, Thing }
-import ./search { Findings }
+import ./search { Findings, Limits }
 
-pub fn solve(level: Scene, max_states: Int?) -> Findings {
+// Searches of up to this many states run side by side. Larger ones take turns, each on all cores,
+// so that only one of them is in memory.
+const small_search = 100_000
+
+pub fn solve(level: Scene, limits: Limits) -> Findings {
   claim if result.outcome is :solved(moves) { level.is_solved_by(moves) }
 
-  findings = search.search(level, max_states)
+  findings = search.search(level, limits)
   if findings.outcome is :solved(moves) and not level.is_solved_by(moves) {
     panic("the search's solution doesn't work")
   }
@@ -27,13 +32,67 @@ pub fn pieces(level: Scene) -> List<Piece> {
     .sorted_by(piece => (piece.cell.row, piece.cell.column))
 }
 
-pub fn judge(level: Scene, piece: Piece, max_states: Int?) -> Verdict {
+// Judges every piece, given a shortest solution and the number of states that it took to find.
+// It tells each verdict in reading order, without waiting for any large search that comes later.
+pub fn judge_each<E>(
+  level: Scene,
+  solution: [Move],
+  states: Int,
+  max_states: Int?,
+  tell: fn(Piece, Verdict) fails E,
+  small: Int = small_search,
+) {
+  all = pieces(level)
+  var known: List<List<Move>> = [solution]
+  first_verdicts: List<Verdict> = if states > small {
+    List.filled(all.size, :undecided)
+  } else {
+    parallel.map(all, piece => judge(level, piece, known, min(max_states else small, small)))
+  }
+
+  for i, piece in all {
+    var verdict = first_verdicts[i]
+    if verdict is :undecided {
+      verdict = judge(level, piece, known, max_states)
+      if verdict is :unnecessary(moves) { known.push_unique(moves) }
+    }
+
+    tell(piece, verdict)
+  }
+}
+
+// `known` has moves that may well work without the piece. The first is a shortest solution with it.
+fn judge(level: Scene, piece: Piece, known: [List<Move>], max_states: Int?) -> Verdict {
   // Something is called unnecessary only if the level was solved again without it.
   claim if result is :unnecessary(moves) { level.without(piece.cell).is_solved_by(moves) }
 
-  match solve(level.without(piece.cell), max_states).outcome {
+  rest = level.without(piece.cell)
+  if is_buried(level, piece) and rest.is_solved_by(known[0]) { return :unnecessary(known[0]) }
+
+  // If a known solution still works, the search only has to look for a shorter one.
+  best = shortest_that_solves(rest, known)
+  match solve(rest, Limits { max_states, max_moves: best.map(moves => moves.size - 1) }).outcome {
     :solved(moves) => :unnecessary(moves)
-    :unsolvable => :needed
+    :unsolvable => if best is some(moves) { :unnecessary(moves) } else { :needed }
     :gave_up => :undecided
   }
+}
+
+// Nothing can touch a piece that has only scenery and edges around it, so it changes no move.
+fn is_buried(level: Scene, piece: Piece) -> Bool {
+  Direction.all.all(direction => {
+    next = piece.cell.step(direction)
+    is_inside = 0 <= next.column < level.width and 0 <= next.row < level.height
+    not is_inside or level.things.get(next) is some(:rock) | some(:bark)
+  })
+}
+
+fn shortest_that_solves(level: Scene, known: [List<Move>]) -> List<Move>? {
+  claim if result is some(moves) { level.is_solved_by(moves) }
+
+  for moves in known.sorted_by(moves => moves.size) {
+    if level.is_solved_by(moves) { return moves }
+  }
+
+  none
 }

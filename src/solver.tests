@@ -8,29 +8,62 @@ fn redrawn_without(level: Scene, cell: Cell) -> Scene {
   drawing.parse(symbols.utf8_lossy())
 }
 
+fn check_verdict(level: Scene, piece: Piece, verdict: Verdict) {
+  redrawn = redrawn_without(level, piece.cell)
+  match verdict {
+    :unnecessary(moves) => {
+      expect redrawn.is_solved_by(moves) and plain_search(redrawn) == :fewest_moves(moves.size)
+    }
+    :needed => expect plain_search(redrawn) is :no_win_among(_)
+    :undecided => panic("there was no limit")
+  }
+}
+
+fn judge_alone(level: Scene, piece: Piece, max_states: Int?) -> Verdict {
+  solution: List<Move> = if solve(level, Limits {}).outcome is :solved(moves) { moves } else { [] }
+  judge(level, piece, [solution], max_states)
+}
+
 test "each verdict agrees with a plain search of the redrawn level" {
   set_time_limit(120s)
   level = random_level(u64(each(0..60)), 5, 4, 3)
   expect pieces(level).size == drawing.draw(level).bytes.count(symbol => symbol is '#' | '%' | '*')
-  for piece in pieces(level) {
-    redrawn = redrawn_without(level, piece.cell)
-    match judge(level, piece, none) {
-      :unnecessary(moves) => {
-        expect redrawn.is_solved_by(moves) and plain_search(redrawn) == :fewest_moves(moves.size)
-      }
-      :needed => expect plain_search(redrawn) is :no_win_among(_)
-      :undecided => panic("there was no limit")
-    }
-  }
+  for piece in pieces(level) { check_verdict(level, piece, judge_alone(level, piece, none)) }
+}
+
+test "the verdicts are right and in order, whether none, some or all of the searches are small" {
+  set_time_limit(120s)
+  level = random_level(u64(each(0..60)), 5, 4, 3)
+  :solved(solution) = solve(level, Limits {}).outcome else return
+  (states, small) = each((2, 1), (1, 8), (1, small_search))
+  var told = List<Piece>()
+  judge_each(level, solution, states, none, (piece, verdict) => {
+    check_verdict(level, piece, verdict)
+    told.push(piece)
+  }, small)
+
+  expect told == pieces(level)
+}
+
+test "a shortcut is found even though the level's own solution still works" {
+  level = scene_of("%%%%%% ...... >>A%.@ #####B ######")
+  expect solve(level, Limits {}).outcome is :solved(around) and around.size == 6
+  bark = Piece { cell: Cell { column: 3, row: 2 }, thing: :bark }
+  expect judge_alone(level, bark, none) is :unnecessary(moves) and moves.size == 4
 }
 
 test "food is needed if a caterpillar is too short for a gap without it" {
   food = Piece { cell: Cell { column: 2, row: 0 }, thing: :food }
-  expect judge(scene_of(">A*...@B ###..###"), food, none) == :needed
-  expect judge(scene_of(">A*...@B ####.###"), food, none) is :unnecessary(_)
+  expect judge_alone(scene_of(">A*...@B ###..###"), food, none) == :needed
+  expect judge_alone(scene_of(">A*...@B ####.###"), food, none) is :unnecessary(_)
 }
 
 test "a search that gives up calls a piece neither needed nor unnecessary" {
+  level = scene_of(">A*...@B ###..###")
+  expect judge_alone(level, pieces(level)[0], 1) == :undecided
+}
+
+test "a known solution that can't be beaten decides a piece without a search" {
   level = scene_of(">A....@B ########")
-  expect judge(level, pieces(level)[0], 1) == :undecided
+  expect judge_alone(level, pieces(level)[0], 1) is :unnecessary(moves) and moves.size == 6
 }
