@@ -6,6 +6,20 @@ pub data Bits<n> { words: [u64; n] }
 
 pub inline fn Bits.empty<n>() -> Bits<n> { Bits { words: [0; n] } }
 
+// This has no store at a varying index, so the result can stay in a register.
+pub inline fn Bits.only<n>(at: Size) -> Bits<n> {
+  var bits = Bits.empty<n>()
+  for i in 0..n {
+    bits.words[i] = if at >> 6 == i { mask(at) } else { 0 }
+  }
+
+  bits
+}
+
+pub inline fn Bits.is_empty<n>(self) -> Bool { not @overlaps(self) }
+
+pub inline fn Bits.count<n>(self) -> Int { @words.sum(word => word.count_ones()) }
+
 pub inline fn Bits.has<n>(self, at: Size) -> Bool { @words[at >> 6] & mask(at) != 0 }
 
 pub inline fn Bits.add<n>(edit self, at: Size) { @words[at >> 6] |= mask(at) }
@@ -31,6 +45,12 @@ pub inline fn Bits.union<n>(self, other: Bits<n>) -> Bits<n> {
   var both = self
   for i in 0..n { both.words[i] |= other.words[i] }
   both
+}
+
+pub inline fn Bits.common<n>(self, other: Bits<n>) -> Bits<n> {
+  var shared = self
+  for i in 0..n { shared.words[i] &= other.words[i] }
+  shared
 }
 
 pub inline fn Bits.without<n>(self, other: Bits<n>) -> Bits<n> {
@@ -59,6 +79,50 @@ pub inline fn Bits.each_set<n>(self, visit: fn(Size)) {
     while rest != 0 {
       visit(64 * i + rest.trailing_zeros())
       rest &= rest - 1
+    }
+  }
+}
+
+// Swaps bit j of row i with bit i of row j, in a square of bits.
+pub simd fn transpose<n>(edit rows: [Bits<n>]) {
+  require rows.size == 64 * n
+
+  for block in 0..n {
+    edit square = rows.chunk(block, 64)
+    swap_corners(edit square, 32, 0x0000_0000_ffff_ffff)
+    swap_corners(edit square, 16, 0x0000_ffff_0000_ffff)
+    swap_corners(edit square, 8, 0x00ff_00ff_00ff_00ff)
+    swap_corners(edit square, 4, 0x0f0f_0f0f_0f0f_0f0f)
+    swap_corners(edit square, 2, 0x3333_3333_3333_3333)
+    swap_corners(edit square, 1, 0x5555_5555_5555_5555)
+  }
+
+  for block in 0..n {
+    for other in 0..block {
+      for i in 0..64 {
+        word = rows[64 * block + i].words[other]
+        rows[64 * block + i].words[other] = rows[64 * other + i].words[block]
+        rows[64 * other + i].words[block] = word
+      }
+    }
+  }
+}
+
+// In each square whose side is twice `half`, swaps the two quarters that are off the diagonal.
+inline fn swap_corners<n>(edit rows: [Bits<n>], half: Int, low_halves: u64) {
+  require rows.size == 64, 0 < half <= 32
+
+  for start in 0..64 by 2 * half {
+    for row in start..start + half {
+      var upper = rows[row], lower = rows[row + half]
+      for i in 0..n {
+        difference = (upper.words[i] >> half ^ lower.words[i]) & low_halves
+        upper.words[i] ^= difference <<% half
+        lower.words[i] ^= difference
+      }
+
+      rows[row] = upper
+      rows[row + half] = lower
     }
   }
 }

@@ -1,0 +1,127 @@
+// Finds every state that a level can reach, without counting moves. That says whether the level has
+// a solution, far sooner than a search that takes states one at a time can run out of them.
+//
+// A meal can't be undone, so the phases can be explored in order, on all cores, and each can be
+// forgotten as soon as it's counted. But a phase has tables for all the poses that its bodies could
+// take, reachable or not. So the sweep goes only as far as its caller will pay for, and it stops at
+// a phase that's too large.
+import parallel
+import ./board { Board, anchored, max_food }
+import ./grid { Cell }
+import ./phase { Entrance, Phase }
+import ./poses { Poses, strip_size }
+import ./scene { Scene }
+import ./side { Meals }
+
+// A phase's size is roughly the pairs of poses that it has room for. The phases that are explored
+// together add up to no more than this, which takes a few hundred megabytes.
+const max_size = 1 << 30
+
+// A longer body has too many poses for that on any board.
+const max_length = 13
+
+pub type Progress = unfinished | too_large | can_win | cannot_win
+
+pub type Sweep {
+  pub readonly progress: Progress = :unfinished,
+  pub readonly states: Int = 0,  // How many it has found so far.
+  board: Board,
+  holds: Int,                        // How many cells can anchor a body.
+  poses: Map<Int, Poses> = Map(),    // By length.
+  start: (List<Cell>, List<Cell>)?,  // The bodies as they're drawn, until their poses are paid for.
+  waiting: Map<Phase, List<Entrance>>,
+  spent: Int = 0,  // The sizes of the phases that it has explored.
+}
+
+// Returns none if the level has too much food.
+pub fn Sweep.of(level: Scene) -> Sweep? {
+  if level.food_count() > max_food { return none }
+
+  (a, b) = (level.body(:a), level.body(:b))
+  board = Board.of(level)
+  Sweep {
+    holds: board.least_falls().count(fall => fall == anchored),
+    start: (a.list(), b.list()),
+    waiting: Map.of_pairs([(Phase.new(board.all_food(), a.size, b.size), List<Entrance>())]),
+    board,
+  }
+}
+
+// Explores phases for as long as the sizes of all that it has explored stay within the budget.
+pub fn Sweep.advance(edit self, budget: Int) {
+  while @progress is :unfinished {
+    phases = @next_phases()
+    size = phases.sum(phase => @size_of(phase))
+    if phases.is_empty() {
+      @progress = if @waiting.is_empty() { :cannot_win } else { :too_large }
+    } else if size <= budget - @spent {
+      @spent += size
+      @explore(phases)
+    } else {
+      return
+    }
+  }
+}
+
+// Chooses as many as fit of the phases that no other waiting one can lead to.
+fn Sweep.next_phases(self) -> List<Phase> {
+  earliest = @waiting.map((phase, _) => meals_left(phase)).max()
+  var phases = List<Phase>(), room = max_size
+  for phase, _ in @waiting {
+    if meals_left(phase) == earliest and @size_of(phase) <= room {
+      phases.push(phase)
+      room -= @size_of(phase)
+    }
+  }
+
+  phases
+}
+
+// Every meal lowers this.
+fn meals_left(phase: Phase) -> (Int, Bool) { (phase.uneaten.count_ones(), phase.shorter > 0) }
+
+fn Sweep.size_of(self, phase: Phase) -> Int {
+  if phase.longer > max_length { return max_size + 1 }
+  most_shapes(phase.longer) * @board.size() * max(most_shapes(phase.shorter) * @holds, strip_size)
+}
+
+// No turn goes straight back.
+fn most_shapes(length: Int) -> Int {
+  if length < 2 { 1 } else { 4 * 3.pow(length - 2) }
+}
+
+fn Sweep.explore(edit self, phases: [Phase]) {
+  @add_poses(phases)
+  if @start.take() is some((a, b)) { @enter(phases[0], a, b) }
+
+  jobs =
+    phases.map(phase => (phase, @waiting.swap_remove(phase) else panic("the phase is waiting")))
+  results = parallel.map(jobs, ((phase, entrances)) => {
+    phase.explore(@board, @poses_for(phase.longer), @poses_for(phase.shorter), entrances)
+  })
+
+  for explored in take results {
+    @states += explored.states
+    for exit in take explored.exits {
+      if exit.phase.longer == 0 { @progress = :can_win }
+      @waiting.get_or_insert(exit.phase, []).push(exit)
+    }
+  }
+}
+
+fn Sweep.enter(edit self, phase: Phase, a: [Cell], b: [Cell]) {
+  pair = (@poses_for(a.size).pose_of(@board, a), @poses_for(b.size).pose_of(@board, b))
+  @waiting[phase] = [Entrance { phase, eater: a.size, meals: Meals { pairs: [pair] } }]
+}
+
+fn Sweep.add_poses(edit self, phases: [Phase]) {
+  for phase in phases {
+    for length in [phase.longer, phase.shorter] {
+      if not @poses.has(length) { @poses[length] = Poses.of(@board, length) }
+    }
+  }
+}
+
+fn Sweep.poses_for(self, length: Int) -> read Poses {
+  @poses.get(length) else panic("the poses are added before they're used")
+}

@@ -1,0 +1,48 @@
+import ./samples { plain_search, random_level, scene_of }
+
+fn finished(level: Scene) -> Sweep {
+  var sweep = Sweep.of(level) else panic("the level is small")
+  sweep.advance(Int.max_value())
+  sweep
+}
+
+fn check_against_plain(level: Scene) {
+  sweep = finished(level)
+  match plain_search(level) {
+    :fewest_moves(_) => expect sweep.progress == :can_win
+    :no_win_among(states) => expect (sweep.progress, sweep.states) == (:cannot_win, states)
+  }
+}
+
+test "it agrees with a plain search" {
+  set_time_limit(120s)
+  (width, height, longest) = each((5, 4, 3), (7, 5, 4), (1, 12, 3), (12, 1, 3), (12, 2, 3))
+  check_against_plain(random_level(u64(each(0..100)), width, height, longest))
+}
+
+// The leaf is walled off, so that every state is counted.
+test "it counts riders, falls and meals where the perches take several strips" {
+  set_time_limit(120s)
+  level = scene_of("....#@ .%..## ...... .*.B<. >>>>A. ###.##")
+  check_against_plain(level)
+  expect finished(level).poses_for(6).strip_count() > 2
+}
+
+test "it explores only what its budget pays for, and goes on from there" {
+  level = scene_of(".....#@ >A*>B#. #######")
+  var sweep = Sweep.of(level) else panic("the level is small")
+  sweep.advance(0)
+  expect sweep.progress == :unfinished and sweep.states == 0 and sweep.poses.is_empty()
+
+  all = finished(level)
+  sweep.advance(all.spent - 1)
+  expect sweep.progress == :unfinished and 0 < sweep.states < all.states
+  sweep.advance(all.spent)
+  expect sweep.progress == :cannot_win and sweep.states == all.states
+}
+
+test "it gives no verdict on long bodies or much food" {
+  expect finished(scene_of("{">".repeat(13)}AB#@ {"#".repeat(17)}")).progress == :too_large
+  expect Sweep.of(scene_of("AB#@{"*".repeat(65)} {"#".repeat(69)}")) is none
+  check_against_plain(scene_of("{"*".repeat(63)}@#*AB {"#".repeat(68)}"))
+}
