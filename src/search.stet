@@ -7,10 +7,14 @@
 // shard collects the states that were sent to it, expands those that are new, and sends on a batch
 // of the cheapest that it has found. A thread only edits its own shard, so there are no locks, and
 // the answer is the same on any number of cores.
+//
+// If there's no solution, that would visit every state. So a search that goes on for long takes
+// turns with a sweep, which can count them all much sooner.
 import ./estimate { Estimate }
 import ./key_set { KeySet }
 import ./packing { Packing }
 import ./scene { Move, Scene }
+import ./sweep { Sweep }
 import ./terrain { State, Terrain }
 
 const shard_count = 16
@@ -18,10 +22,12 @@ const shard_count = 16
 // A batch takes the newest states, so small batches head straight for the leaf, while large ones
 // keep the cores busy. They grow with the search.
 const smallest_batch = 16
-const largest_batch = 4096
 
 // A round with fewer words than this takes less time than waking the other cores.
 const words_for_all_cores = 2048
+
+// The sweep's budget for each state that the search holds.
+const sweep_budget_per_state = 2000
 
 pub type Outcome = solved(List<Move>) | unsolvable | gave_up
 
@@ -30,6 +36,12 @@ pub data Findings { outcome: Outcome, states: Int }
 pub data Limits {
   max_states: Int? = none,  // The search gives up if it holds more than this, and has no solution.
   max_moves: Int? = none,   // A solution that's longer than this doesn't count.
+}
+
+// Tests lower these, so that small levels take the paths that large ones do.
+type Pace {
+  largest_batch: Size = 4096,
+  states_before_sweep: Int = 40_000,  // Most solutions are found in fewer.
 }
 
 // The keys that one shard has for each shard.
@@ -58,9 +70,12 @@ type Round {
 
 type Search<n, m> {
   puzzle: Puzzle<n, m>,
+  limits: Limits,
+  pace: Pace,
   shards: List<Shard>,
   sent: List<Outbox>,  // Each shard's outbox from the round before.
   round_costs: List<Int> = [],
+  sweep: Sweep?,  // This is dropped once it can't show that there's no solution.
 }
 
 // Finds a shortest solution.
@@ -77,40 +92,51 @@ pub fn search(level: Scene, limits: Limits) -> Findings {
   search_sized<2, 1>(level, limits)
 }
 
-fn search_sized<n, m>(level: Scene, limits: Limits, max_batch: Size = largest_batch) -> Findings {
+fn search_sized<n, m>(level: Scene, limits: Limits, pace: Pace = Pace {}) -> Findings {
   terrain = Terrain.of<n>(level)
   packing = Packing.of(level)
   start = terrain.state_of<m>(level) else return Findings { outcome: :unsolvable, states: 0 }
   puzzle: Puzzle<n, m> = Puzzle { estimate: Estimate.of(terrain), terrain, packing }
   var sized = Search {
     puzzle,
+    limits,
+    pace,
     shards: List.filled_by(shard_count, _ => Shard { seen: KeySet.new(packing.words) }),
     sent: List.filled(shard_count, List.filled(shard_count, [])),
+    sweep: if limits.max_moves is none { Sweep.of(level) } else { none },
   }
 
-  outcome = sized.run(start, limits, max_batch)
-  Findings { outcome, states: sized.state_count() }
+  sized.run(start)
 }
 
-fn Search.run<n, m>(edit self, start: State<m>, limits: Limits, max_batch: Size) -> Outcome {
-  var cost = @puzzle.estimate.of_state(start)
+fn Search.run<n, m>(edit self, start: State<m>) -> Findings {
+  var cost = @puzzle.estimate.of_state(start), states = 0
   @shards[0].waiting[0] = @puzzle.key_of(start)
   loop {
-    spare_moves = (limits.max_moves else Int.max_value()) - cost
-    if spare_moves < 0 { return :unsolvable }
+    spare_moves = (@limits.max_moves else Int.max_value()) - cost
+    if spare_moves < 0 { return Findings { outcome: :unsolvable, states } }
 
-    batch = min(smallest_batch + @state_count() / (16 * shard_count), max_batch)
-    @run_round(Round { batch, spare_moves })
+    @run_round(Round {
+      batch: min(smallest_batch + states / (16 * shard_count), @pace.largest_batch),
+      spare_moves,
+    })
+
     @round_costs.push(cost)
-    for shard in @shards {
-      if shard.winner is some(index) {
-        return :solved(@winning_moves(start, @puzzle.state_at(shard, index), cost))
-      }
+    states = @shards.sum(shard => shard.seen.size)
+    if @winner() is some(winner) {
+      return Findings { outcome: :solved(@winning_moves(start, winner, cost)), states }
     }
 
-    if limits.max_states is some(limit) and @state_count() > limit { return :gave_up }
+    if @limits.is_exceeded_by(states) { return Findings { outcome: :gave_up, states } }
+    if @swept_without_a_win(states) is some(all) {
+      return Findings { outcome: :unsolvable, states: all }
+    }
+
     if @words_sent() > 0 { continue }
-    if @shards.all(shard => shard.waiting.size == 1) { return :unsolvable }
+    if @shards.all(shard => shard.waiting.size == 1) {
+      return Findings { outcome: :unsolvable, states }
+    }
+
     for edit shard in @shards {
       if shard.waiting.size > 1 { shard.waiting.remove(0) }
     }
@@ -119,7 +145,31 @@ fn Search.run<n, m>(edit self, start: State<m>, limits: Limits, max_batch: Size)
   }
 }
 
-fn Search.state_count<n, m>(self) -> Int { @shards.sum(shard => shard.seen.size) }
+fn Limits.is_exceeded_by(self, states: Int) -> Bool {
+  @max_states is some(limit) and states > limit
+}
+
+// Gives the sweep its turn. If it finishes and finds no win, returns how many states there are.
+fn Search.swept_without_a_win<n, m>(edit self, states: Int) -> Int? {
+  edit sweep = @sweep else return none
+  if states < @pace.states_before_sweep { return none }
+
+  sweep.advance(sweep_budget_per_state * (states - @pace.states_before_sweep))
+  if @limits.is_exceeded_by(sweep.states) or sweep.progress is :can_win | :too_large {
+    @sweep = none
+    return none
+  }
+
+  if sweep.progress is :cannot_win { sweep.states } else { none }
+}
+
+fn Search.winner<n, m>(self) -> State<m>? {
+  for shard in @shards {
+    if shard.winner is some(index) { return @puzzle.state_at(shard, index) }
+  }
+
+  none
+}
 
 fn Search.words_sent<n, m>(self) -> Int { @sent.sum(outbox => outbox.sum(keys => keys.size)) }
 

@@ -31,7 +31,21 @@ test "it agrees with a plain search where one has to climb on the other" {
 
 test "a cost that takes many batches loses no state" {
   level = random_level(u64(each(0..60)), 7, 5, 4)
-  check_findings(level, search_sized<1, 1>(level, Limits {}, max_batch: 1))
+  check_findings(level, search_sized<1, 1>(level, Limits {}, Pace { largest_batch: 1 }))
+}
+
+test "it agrees with a plain search when it takes turns with the sweep from the start" {
+  level = random_level(u64(each(0..60)), 7, 5, 4)
+  check_findings(level, search_sized<1, 1>(level, Limits {}, Pace { states_before_sweep: 0 }))
+}
+
+test "the sweep counts the same states as the search does alone, and keeps to the same limit" {
+  level = scene_of(".....#@ .%...## ...*... >>A.B<. ###.###")
+  eager = Pace { states_before_sweep: 0 }
+  alone = search_sized<1, 1>(level, Limits {}, Pace { states_before_sweep: Int.max_value() })
+  expect search_sized<1, 1>(level, Limits { max_states: alone.states }, eager) == alone
+  expect search_sized<1, 1>(level, Limits { max_states: alone.states - 1 }, eager).outcome
+    == :gave_up
 }
 
 test "a level is unsolvable if someone falls out at the start" {
