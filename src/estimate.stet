@@ -9,7 +9,7 @@ import ./terrain { State, Terrain }
 
 // For each cell, the moves from there to a leaf. It's 0 where the leaves are walled off, so the
 // search still counts those states.
-pub type Estimate { by_cell: List<u16> }
+pub type Estimate { pub readonly by_cell: List<u16> }
 
 pub fn Estimate.of<n>(terrain: Terrain<n>) -> Estimate {
   var by_cell = List.filled(64 * n, u16(0)), reached = copy terrain.leaves

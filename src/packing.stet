@@ -9,7 +9,11 @@ import ./terrain { State }
 
 type FieldWidth = Int where 0 <= it <= 16
 
-pub type Packing { length_bits: FieldWidth, cell_bits: FieldWidth, pub readonly words: Size }
+pub type Packing {
+  pub readonly length_bits: FieldWidth,
+  pub readonly cell_bits: FieldWidth,
+  pub readonly words: Size,
+}
 
 pub fn Packing.of(level: Scene) -> Packing {
   length_bits = level.longest_possible_body().bit_width()

@@ -10,12 +10,11 @@
 //
 // If there's no solution, that would visit every state. So a search that goes on for long takes
 // turns with a sweep, which can count them all much sooner.
-import ./estimate { Estimate }
 import ./key_set { KeySet }
-import ./packing { Packing }
+import ./puzzle { Children, Puzzle }
 import ./scene { Move, Scene }
 import ./sweep { Sweep }
-import ./terrain { State, Terrain }
+import ./terrain { State }
 
 const shard_count = 16
 
@@ -52,16 +51,11 @@ type Shard {
   keys: List<u64> = [],  // These are in the order that they were expanded.
   // Round r expanded the states at `round_starts[r]..round_starts[r + 1]`.
   round_starts: List<Int> = [0],
-  // What those states lead to, by how much more it costs than the states of this round. Repeats
-  // aren't dropped until they're collected, and the costliest states never are.
-  waiting: List<List<u64>> = [[]],
+  // Repeats among these aren't dropped until they're collected, and the costliest never are.
+  waiting: Children = Children {},
   inbox: List<u64> = [],
   outbox: Outbox = List.filled(shard_count, []),
-  winner: Int? = none,  // This is the index of a state that's one move from a win.
 }
-
-// All that the shards share.
-type Puzzle<n, m> { terrain: Terrain<n>, estimate: Estimate, packing: Packing }
 
 type Round {
   batch: Size,       // How many states each shard sends on.
@@ -93,15 +87,14 @@ pub fn search(level: Scene, limits: Limits) -> Findings {
 }
 
 fn search_sized<n, m>(level: Scene, limits: Limits, pace: Pace = Pace {}) -> Findings {
-  terrain = Terrain.of<n>(level)
-  packing = Packing.of(level)
-  start = terrain.state_of<m>(level) else return Findings { outcome: :unsolvable, states: 0 }
-  puzzle: Puzzle<n, m> = Puzzle { estimate: Estimate.of(terrain), terrain, packing }
+  puzzle = Puzzle.of<n, m>(level)
+  start = puzzle.terrain.state_of<m>(level) else return Findings { outcome: :unsolvable, states: 0 }
+  words = puzzle.packing.words
   var sized = Search {
     puzzle,
     limits,
     pace,
-    shards: List.filled_by(shard_count, _ => Shard { seen: KeySet.new(packing.words) }),
+    shards: List.filled_by(shard_count, _ => Shard { seen: KeySet.new(words) }),
     sent: List.filled(shard_count, List.filled(shard_count, [])),
     sweep: if limits.max_moves is none { Sweep.of(level) } else { none },
   }
@@ -111,7 +104,7 @@ fn search_sized<n, m>(level: Scene, limits: Limits, pace: Pace = Pace {}) -> Fin
 
 fn Search.run<n, m>(edit self, start: State<m>) -> Findings {
   var cost = @puzzle.estimate.of_state(start), states = 0
-  @shards[0].waiting[0] = @puzzle.key_of(start)
+  @shards[0].waiting.by_extra_cost[0] = @puzzle.key_of(start)
   loop {
     spare_moves = (@limits.max_moves else Int.max_value()) - cost
     if spare_moves < 0 { return Findings { outcome: :unsolvable, states } }
@@ -133,12 +126,13 @@ fn Search.run<n, m>(edit self, start: State<m>) -> Findings {
     }
 
     if @words_sent() > 0 { continue }
-    if @shards.all(shard => shard.waiting.size == 1) {
+    if @shards.all(shard => shard.is_finished()) {
       return Findings { outcome: :unsolvable, states }
     }
 
     for edit shard in @shards {
-      if shard.waiting.size > 1 { shard.waiting.remove(0) }
+      shard.waiting.by_extra_cost.remove(0)
+      shard.waiting.by_extra_cost.push([])
     }
 
     cost += 1
@@ -165,7 +159,7 @@ fn Search.swept_without_a_win<n, m>(edit self, states: Int) -> Int? {
 
 fn Search.winner<n, m>(self) -> State<m>? {
   for shard in @shards {
-    if shard.winner is some(index) { return @puzzle.state_at(shard, index) }
+    if shard.waiting.winner is some(key) { return @puzzle.packing.unpack<m>(key) }
   }
 
   none
@@ -184,53 +178,30 @@ fn Search.run_round<n, m>(edit self, round: Round) {
 }
 
 fn Shard.run_round<n, m>(edit self, puzzle: Puzzle<n, m>, sent: [Outbox], own: Int, round: Round) {
-  first = @seen.size
+  first = @keys.size
   @inbox.clear()
   for outbox in sent { @inbox.extend(outbox[own]) }
   @seen.add_all(@inbox, edit @keys)
   @round_starts.push(@seen.size)
+  if first < @keys.size {
+    puzzle.expand(@keys[first..], round.spare_moves, edit @waiting)
+  }
 
-  // Most keys are one word, and those calls are compiled with no loops over a key's words.
+  // Most keys are one word, and that call is compiled with no loops over a key's words.
   if puzzle.packing.words == 1 {
-    var key = [u64(0)]
-    @expand(puzzle, first, round.spare_moves, edit key)
     @send(round.batch, 1)
   } else {
-    var key = List.filled(puzzle.packing.words, u64(0))
-    @expand(puzzle, first, round.spare_moves, edit key)
-    @send(round.batch, key.size)
+    @send(round.batch, puzzle.packing.words)
   }
 }
 
-// Expands the states from index `first` on. `key` is scratch space.
-inline fn Shard.expand<n, m>(
-  edit self,
-  puzzle: Puzzle<n, m>,
-  first: Int,
-  spare_moves: Int,
-  edit key: [u64],
-) {
-  for index in first..@seen.size {
-    state = puzzle.packing.unpack<m>(@keys.chunk(index, key.size))
-    estimate = puzzle.estimate.of_state(state)
-    puzzle.terrain.each_move(state, (_, next) => {
-      extra = 1 + puzzle.estimate.of_state(next) - estimate
-      if next.is_won() {
-        @winner = index
-      } else if extra <= spare_moves {
-        while @waiting.size <= extra { @waiting.push([]) }
-        puzzle.packing.pack(next, edit key)
-        for word in key { @waiting[extra].push(word) }
-      }
-    })
-  }
-}
+fn Shard.is_finished(self) -> Bool { @waiting.by_extra_cost.all(keys => keys.is_empty()) }
 
 // Other cores have just read these lists, so a write to one is slow. In a loop of their own, many
 // such writes can be under way at once.
 inline fn Shard.send(edit self, batch: Size, words: Size) {
   for edit keys in @outbox { keys.clear() }
-  edit cheapest = @waiting[0]
+  edit cheapest = @waiting.by_extra_cost[0]
   kept = max(cheapest.size - batch * words, 0)
   for at in kept..cheapest.size by words {
     key = cheapest[at..at + words]
@@ -263,7 +234,7 @@ fn Search.lineage<n, m>(self, winner: State<m>, cost: Int) -> List<State<m>> {
   for round, round_cost in reverse @round_costs {
     for shard in @shards {
       for index in shard.round_starts[round]..shard.round_starts[round + 1] {
-        state = @puzzle.state_at(shard, index)
+        state = @puzzle.packing.unpack<m>(shard.keys.chunk(index, @puzzle.packing.words))
         moves_to_state = round_cost - @puzzle.estimate.of_state(state)
         moves_to_child = cost - lineage.size
         if moves_to_state + 1 == moves_to_child and @puzzle.move_to(state, child) is not none {
@@ -275,34 +246,6 @@ fn Search.lineage<n, m>(self, winner: State<m>, cost: Int) -> List<State<m>> {
   }
 
   lineage
-}
-
-// Finds a move that leads to `child`, or to the same state with the caterpillars swapped.
-fn Puzzle.move_to<n, m>(self, state: State<m>, child: State<m>) -> (Move, State<m>)? {
-  // The one that doesn't move keeps its shape, which is quick to test.
-  is_shape_kept = state.bodies.any(
-    was => child.bodies.any(now => now.length == was.length and now.turns == was.turns)
-  )
-  if not is_shape_kept { return none }
-
-  key = @key_of(child)
-  @moves_from(state).first_where(((_, next)) => @key_of(next) == key)
-}
-
-fn Puzzle.moves_from<n, m>(self, state: State<m>) -> List<(Move, State<m>)> {
-  var moves = List<(Move, State<m>)>()
-  @terrain.each_move(state, (move, next) => moves.push((move, next)))
-  moves
-}
-
-fn Puzzle.key_of<n, m>(self, state: State<m>) -> List<u64> {
-  var key = List.filled(@packing.words, u64(0))
-  @packing.pack(state, edit key)
-  key
-}
-
-inline fn Puzzle.state_at<n, m>(self, shard: Shard, index: Int) -> State<m> {
-  @packing.unpack<m>(shard.keys.chunk(index, @packing.words))
 }
 
 inline fn shard_of(key: [u64]) -> Int { Int(key_set.hash(key) % shard_count) }

@@ -1,3 +1,4 @@
+import ./packing { Packing }
 import ./samples { plain_search, random_level, scene_of }
 
 fn check_against_plain(level: Scene) { check_findings(level, search(level, Limits {})) }

@@ -12,14 +12,15 @@ pub inline fn State.is_won<m>(self) -> Bool { @bodies[0].is_home() and @bodies[1
 
 // All that a move can't change.
 pub type Terrain<n> {
-  height: Int,
-  strides: Strides,
+  pub readonly width: Int,
+  pub readonly height: Int,
+  pub readonly strides: Strides,
   // For each cell, a bit for each Direction that has no scenery or edge in the way.
-  exits: [u8; 64 * n],
+  pub readonly exits: [u8; 64 * n],
   pub readonly leaves: Bits<n>,
   pub readonly holds: Bits<n>,  // The cells that are on top of scenery or a leaf, or next to bark.
   bottom_row: Bits<n>,
-  food: List<CellNumber>,
+  pub readonly food: List<CellNumber>,
 }
 
 // A state with its bitboards. Each body's cells are at the same index as the body.
@@ -29,6 +30,7 @@ pub fn Terrain.of<n>(level: Scene) -> Terrain<n> {
   require level.width * level.height <= 64 * n
 
   var terrain = Terrain {
+    width: level.width,
     height: level.height,
     strides: strides_for(level.height),
     exits: [0; 64 * n],
@@ -142,7 +144,7 @@ pub inline fn Terrain.each_move<n, m>(self, state: State<m>, visit: fn(Move, Sta
         crawled = body.crawled(move.direction, @strides)
         bodies = if who == 0 { [crawled, state.bodies[1]] } else { [state.bodies[0], crawled] }
         visit(move, State { bodies, uneaten: state.uneaten })
-      } else if @after(before, move, tail) is some(next) {
+      } else if @after_from(before, move, tail) is some(next) {
         visit(move, next)
       }
     }
@@ -162,7 +164,13 @@ inline fn Terrain.free_exits<n>(self, head: CellNumber, occupied: Bits<n>) -> u8
 }
 
 // Makes a move that isn't blocked. Returns none if someone falls out of the scene.
-inline fn Terrain.after<n, m>(
+pub fn Terrain.after<n, m>(self, state: State<m>, move: Move) -> State<m>? {
+  var tail: CellNumber = 0
+  state.bodies[Int(move.who)].each_cell(@strides, cell => { tail = cell })
+  @after_from(@position_of(state), move, tail)
+}
+
+inline fn Terrain.after_from<n, m>(
   self,
   before: Position<n, m>,
   move: Move,
