@@ -4,6 +4,9 @@
 const initial_slot_bits = 4
 const prefetch_distance = 16
 
+// A lookup starts at the first slot of a group, so one vector compares all the likely slots.
+const group_size = 8
+
 type SlotBits = Int where initial_slot_bits <= it <= 48
 
 // A slot is empty if its first word is 0. At least a quarter of them are, so a lookup soon ends.
@@ -27,15 +30,73 @@ pub inline fn hash(key: [u64]) -> u64 {
 
 // Adds keys that lie end to end, and appends those that are new to `added`. None may start with 0.
 pub fn KeySet.add_all(edit self, keys: [u64], edit added: List<u64>) {
-  // Most keys are one word, and that call is compiled with no loops over a key's words.
-  if @key_words == 1 {
-    @add_sized(1, keys, edit added)
-  } else {
-    @add_sized(@key_words, keys, edit added)
+  if @key_words == 1 { @add_words(keys, edit added) } else { @add_long_keys(keys, edit added) }
+}
+
+// Whether a key is new is hard to predict, so nothing here branches on it.
+simd fn KeySet.add_words(edit self, keys: [u64], edit added: List<u64>) {
+  var new = [u64(0); 64]
+  for key in keys.first_items(prefetch_distance) { @prefetch([key]) }
+  for first in 0..keys.size by new.size {
+    end = min(first + new.size, keys.size)
+    while @is_too_small_for(@size + end - first) { @grow_words() }
+
+    slot_bits = @slot_bits
+    edit table = @table[..]
+    var count = 0
+    for at in first..end {
+      if at + prefetch_distance < keys.size {
+        table.prefetch(home_slot([keys[at + prefetch_distance]], slot_bits))
+      }
+
+      new[count] = keys[at]
+      count += Int(add_word(edit table, slot_bits, keys[at]))
+    }
+
+    added.extend(new[..count])
+    @size += count
   }
 }
 
-inline fn KeySet.add_sized(edit self, words: Size, keys: [u64], edit added: List<u64>) {
+// Returns whether the key is new.
+inline fn add_word(edit table: [u64], slot_bits: SlotBits, key: u64) -> Bool {
+  var first = home_slot([key], slot_bits)
+  loop {
+    edit group = table[first..first + group_size]
+    var usable: u64 = 0
+    for i in 0..group_size {
+      usable |= if (group[i] == key) | (group[i] == 0) { u64(1) << i } else { 0 }
+    }
+
+    if usable != 0 {
+      return replace(edit group[usable.trailing_zeros()], key) != key
+    }
+
+    first = (first + group_size) & ((1 << slot_bits) - 1)
+  }
+}
+
+simd fn KeySet.grow_words(edit self) {
+  smaller = @double()
+  slot_bits = @slot_bits
+  edit table = @table[..]
+  for key in smaller {
+    if key != 0 { _ = add_word(edit table, slot_bits, key) }
+  }
+}
+
+// Returns the old table. Slots are in the order of their hashes, so moving its keys reads and
+// writes both tables from front to back.
+fn KeySet.double(edit self) -> List<u64> {
+  @slot_bits += 1
+  replace(edit @table, List.filled(2 * @table.size, u64(0)))
+}
+
+inline fn KeySet.is_too_small_for(self, size: Int) -> Bool { 4 * size > 3 << @slot_bits }
+
+fn KeySet.add_long_keys(edit self, keys: [u64], edit added: List<u64>) {
+  words = @key_words
+
   // A large table isn't in the cache, so each key's slot is fetched some keys ahead.
   lead = prefetch_distance * words
   for at in 0..min(lead, keys.size) by words { @prefetch(keys[at..at + words]) }
@@ -46,7 +107,7 @@ inline fn KeySet.add_sized(edit self, words: Size, keys: [u64], edit added: List
     if not @add(key) { continue }
     for word in key { added.push(word) }
     @size += 1
-    if 4 * @size > 3 << @slot_bits { @grow() }
+    if @is_too_small_for(@size) { @grow() }
   }
 }
 
@@ -54,7 +115,7 @@ inline fn KeySet.add_sized(edit self, words: Size, keys: [u64], edit added: List
 inline fn KeySet.add(edit self, key: [u64]) -> Bool {
   require key[0] != 0
 
-  var slot = @home_slot(key)
+  var slot = home_slot(key, @slot_bits)
   loop {
     edit held = @table[slot * key.size..(slot + 1) * key.size]
     if held[0] == 0 {
@@ -67,15 +128,17 @@ inline fn KeySet.add(edit self, key: [u64]) -> Bool {
   }
 }
 
-// Slots are in the order of their hashes, so this reads and writes both tables from front to back.
 fn KeySet.grow(edit self) {
-  smaller = replace(edit @table, List.filled(2 * @table.size, u64(0)))
-  @slot_bits += 1
+  smaller = @double()
   for at in 0..smaller.size by @key_words {
     if smaller[at] != 0 { _ = @add(smaller[at..at + @key_words]) }
   }
 }
 
-inline fn KeySet.prefetch(self, key: [u64]) { @table.prefetch(@home_slot(key) * key.size) }
+inline fn KeySet.prefetch(self, key: [u64]) {
+  @table.prefetch(home_slot(key, @slot_bits) * key.size)
+}
 
-inline fn KeySet.home_slot(self, key: [u64]) -> Int { Int(hash(key) >> (64 - @slot_bits)) }
+inline fn home_slot(key: [u64], slot_bits: SlotBits) -> Int {
+  Int(hash(key) >> (64 - slot_bits)) & ~(group_size - 1)
+}

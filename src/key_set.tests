@@ -27,8 +27,12 @@ test "growing loses no key" {
 }
 
 test "a lookup wraps around from the last slot to the first" {
-  var set = KeySet.new(1), added = List<u64>()
-  colliding = List.filled_by(200, i => u64(i + 1)).filter(key => set.home_slot([key]) == 15)
-  for _ in 0..2 { set.add_all(colliding[..3], edit added) }
-  expect added == colliding[..3] and set.table[..2] == colliding[1..3]
+  words = each(1, 2)
+  var set = KeySet.new(words), added = List<u64>()
+  colliding = List
+    .filled_by(200, i => List.filled(words, u64(i + 1)))
+    .filter(key => home_slot(key, initial_slot_bits) == 16 - group_size)
+  keys = colliding[..group_size + 2]
+  for key in keys.repeat(2) { set.add_all(key, edit added) }
+  expect added == keys.flatten() and set.table[..2 * words] == keys[group_size..].flatten()
 }
