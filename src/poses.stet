@@ -13,7 +13,7 @@ pub const home: Pose = 0
 
 // A perch is a pose that can be anchored. Perches have numbers of their own, with no gaps, and a
 // strip is a set of consecutive ones.
-pub const strip_words = 4
+pub const strip_words = 8
 pub const strip_size = 64 * strip_words
 pub type Strip = Bits<strip_words>
 

@@ -74,7 +74,8 @@ fn Sweep.next_phases(self) -> List<Phase> {
     }
   }
 
-  phases
+  // The cores finish closer together if the largest go first.
+  phases.sorted_by(phase => -phase.longer)
 }
 
 // Every meal lowers this.
