@@ -16,17 +16,17 @@ import ./scene { Move, Scene }
 import ./sweep { Sweep }
 import ./terrain { State }
 
-const shard_count = 16
+const shard_count = 8
 
 // A batch takes the newest states, so small batches head straight for the leaf, while large ones
 // keep the cores busy. They grow with the search.
-const smallest_batch = 16
+const smallest_batch = 48
 
 // A round with fewer words than this takes less time than waking the other cores.
 const words_for_all_cores = 2048
 
-// The sweep's budget for each state that the search holds.
-const sweep_budget_per_state = 2000
+// This much of the sweep's budget takes about as long as expanding one state.
+const sweep_budget_per_state = 250
 
 pub type Outcome = solved(List<Move>) | unsolvable | gave_up
 
@@ -34,13 +34,16 @@ pub data Findings { outcome: Outcome, states: Int }
 
 pub data Limits {
   max_states: Int? = none,  // The search gives up if it holds more than this, and has no solution.
+  max_stored: Int? = none,  // The same, but the states that the sweep counts are left out.
   max_moves: Int? = none,   // A solution that's longer than this doesn't count.
 }
 
-// Tests lower these, so that small levels take the paths that large ones do.
-type Pace {
-  largest_batch: Size = 4096,
+// How a search spends its time, which doesn't change whether it finds a solution, or how long that
+// is.
+pub data Pace {
+  largest_batch: Size = 8192,
   states_before_sweep: Int = 40_000,  // Most solutions are found in fewer.
+  sweep_share: Int = 4,  // After that, the sweep gets about this many times the search's own time.
 }
 
 // The keys that one shard has for each shard.
@@ -73,20 +76,20 @@ type Search<n, m> {
 }
 
 // Finds a shortest solution.
-pub fn search(level: Scene, limits: Limits) -> Findings {
+pub fn search(level: Scene, limits: Limits, pace: Pace = Pace {}) -> Findings {
   // Each size of bitboard and of body gets its own machine code.
   cells = level.width * level.height
   length = level.longest_possible_body()
-  if length > 128 { return search_sized<64, 128>(level, limits) }
-  if length > 32 { return search_sized<64, 4>(level, limits) }
-  if cells > 1024 { return search_sized<64, 1>(level, limits) }
-  if cells > 512 { return search_sized<16, 1>(level, limits) }
-  if cells > 256 { return search_sized<8, 1>(level, limits) }
-  if cells > 128 { return search_sized<4, 1>(level, limits) }
-  search_sized<2, 1>(level, limits)
+  if length > 128 { return search_sized<64, 128>(level, limits, pace) }
+  if length > 32 { return search_sized<64, 4>(level, limits, pace) }
+  if cells > 1024 { return search_sized<64, 1>(level, limits, pace) }
+  if cells > 512 { return search_sized<16, 1>(level, limits, pace) }
+  if cells > 256 { return search_sized<8, 1>(level, limits, pace) }
+  if cells > 128 { return search_sized<4, 1>(level, limits, pace) }
+  search_sized<2, 1>(level, limits, pace)
 }
 
-fn search_sized<n, m>(level: Scene, limits: Limits, pace: Pace = Pace {}) -> Findings {
+fn search_sized<n, m>(level: Scene, limits: Limits, pace: Pace) -> Findings {
   puzzle = Puzzle.of<n, m>(level)
   start = puzzle.terrain.state_of<m>(level) else return Findings { outcome: :unsolvable, states: 0 }
   words = puzzle.packing.words
@@ -120,7 +123,10 @@ fn Search.run<n, m>(edit self, start: State<m>) -> Findings {
       return Findings { outcome: :solved(@winning_moves(start, winner, cost)), states }
     }
 
-    if @limits.is_exceeded_by(states) { return Findings { outcome: :gave_up, states } }
+    if is_over(states, @limits.max_states) or is_over(states, @limits.max_stored) {
+      return Findings { outcome: :gave_up, states }
+    }
+
     if @swept_without_a_win(states) is some(all) {
       return Findings { outcome: :unsolvable, states: all }
     }
@@ -139,17 +145,15 @@ fn Search.run<n, m>(edit self, start: State<m>) -> Findings {
   }
 }
 
-fn Limits.is_exceeded_by(self, states: Int) -> Bool {
-  @max_states is some(limit) and states > limit
-}
+fn is_over(states: Int, limit: Int?) -> Bool { limit is some(most) and states > most }
 
 // Gives the sweep its turn. If it finishes and finds no win, returns how many states there are.
 fn Search.swept_without_a_win<n, m>(edit self, states: Int) -> Int? {
   edit sweep = @sweep else return none
   if states < @pace.states_before_sweep { return none }
 
-  sweep.advance(sweep_budget_per_state * (states - @pace.states_before_sweep))
-  if @limits.is_exceeded_by(sweep.states) or sweep.progress is :can_win | :too_large {
+  sweep.advance(@pace.sweep_share * sweep_budget_per_state * (states - @pace.states_before_sweep))
+  if is_over(sweep.states, @limits.max_states) or sweep.progress is :can_win | :too_large {
     @sweep = none
     return none
   }

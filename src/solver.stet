@@ -2,16 +2,23 @@
 import parallel
 import ./grid { Cell, Direction }
 import ./scene { Move, Scene, Thing }
-import ./search { Findings, Limits }
+import ./search { Findings, Limits, Pace }
 
-// Searches of up to this many states run side by side. Larger ones take turns, each on all cores,
-// so that only one of them is in memory.
-const small_search = 100_000
+// A few pieces are judged side by side, while their searches are small. Those that store more
+// states than this start again, and take turns, so that only one large search is in memory.
+const small_search = 5_000_000
+const pieces_at_once = 24
 
-pub fn solve(level: Scene, limits: Limits) -> Findings {
+// A piece can take many times the states that its level did, so that has to leave room to spare.
+const room_to_spare = 16
+
+// Most pieces can be spared, and then the sweep's time is wasted.
+const piece_pace = Pace { sweep_share: 1 }
+
+pub fn solve(level: Scene, limits: Limits, pace: Pace = Pace {}) -> Findings {
   claim if result.outcome is :solved(moves) { level.is_solved_by(moves) }
 
-  findings = search.search(level, limits)
+  findings = search.search(level, limits, pace)
   if findings.outcome is :solved(moves) and not level.is_solved_by(moves) {
     panic("the search's solution doesn't work")
   }
@@ -42,27 +49,28 @@ pub fn judge_each<E>(
   tell: fn(Piece, Verdict) fails E,
   small: Int = small_search,
 ) {
-  all = pieces(level)
   var known: List<List<Move>> = [solution]
-  first_verdicts: List<Verdict> = if states > small {
-    List.filled(all.size, :undecided)
-  } else {
-    parallel.map(all, piece => judge(level, piece, known, min(max_states else small, small)))
-  }
-
-  for i, piece in all {
-    var verdict = first_verdicts[i]
-    if verdict is :undecided {
-      verdict = judge(level, piece, known, max_states)
-      if verdict is :unnecessary(moves) { known.push_unique(moves) }
+  for group in pieces(level).chunks(pieces_at_once) {
+    first_verdicts: List<Verdict> = if states > small / room_to_spare {
+      List.filled(group.size, :undecided)
+    } else {
+      parallel.map(group, piece => judge(level, piece, known, Limits {
+        max_states,
+        max_stored: small,
+      }))
     }
 
-    tell(piece, verdict)
+    for i, piece in group {
+      var verdict = first_verdicts[i]
+      if verdict is :undecided { verdict = judge(level, piece, known, Limits { max_states }) }
+      if verdict is :unnecessary(moves) { known.push_unique(moves) }
+      tell(piece, verdict)
+    }
   }
 }
 
 // `known` has moves that may well work without the piece. The first is a shortest solution with it.
-fn judge(level: Scene, piece: Piece, known: [List<Move>], max_states: Int?) -> Verdict {
+fn judge(level: Scene, piece: Piece, known: [List<Move>], limits: Limits) -> Verdict {
   // Something is called unnecessary only if the level was solved again without it.
   claim if result is :unnecessary(moves) { level.without(piece.cell).is_solved_by(moves) }
 
@@ -71,7 +79,8 @@ fn judge(level: Scene, piece: Piece, known: [List<Move>], max_states: Int?) -> V
 
   // If a known solution still works, the search only has to look for a shorter one.
   best = shortest_that_solves(rest, known)
-  match solve(rest, Limits { max_states, max_moves: best.map(moves => moves.size - 1) }).outcome {
+  max_moves = best.map(moves => moves.size - 1)
+  match solve(rest, Limits { ..limits, max_moves }, piece_pace).outcome {
     :solved(moves) => :unnecessary(moves)
     :unsolvable => if best is some(moves) { :unnecessary(moves) } else { :needed }
     :gave_up => :undecided

@@ -21,7 +21,7 @@ fn check_verdict(level: Scene, piece: Piece, verdict: Verdict) {
 
 fn judge_alone(level: Scene, piece: Piece, max_states: Int?) -> Verdict {
   solution: List<Move> = if solve(level, Limits {}).outcome is :solved(moves) { moves } else { [] }
-  judge(level, piece, [solution], max_states)
+  judge(level, piece, [solution], Limits { max_states })
 }
 
 test "each verdict agrees with a plain search of the redrawn level" {
@@ -35,7 +35,7 @@ test "the verdicts are right and in order, whether none, some or all of the sear
   set_time_limit(120s)
   level = random_level(u64(each(0..60)), 5, 4, 3)
   :solved(solution) = solve(level, Limits {}).outcome else return
-  (states, small) = each((2, 1), (1, 8), (1, small_search))
+  (states, small) = each((2, 1), (0, 8), (0, small_search))
   var told = List<Piece>()
   judge_each(level, solution, states, none, (piece, verdict) => {
     check_verdict(level, piece, verdict)
