@@ -44,6 +44,8 @@ pub inline fn Packing.pack<m>(self, state: State<m>, edit key: [u64]) {
 
 // The bodies come back in the key's order, so they may have been swapped.
 pub inline fn Packing.unpack<m>(self, key: [u64]) -> State<m> {
+  if key.size == 1 { return @unpack_word<m>(key[0]) }
+
   var bodies = [Body.home<m>(); 2], at = 0
   for edit body in bodies {
     body.length = Int(get_word(key, at, @length_bits))
@@ -54,6 +56,29 @@ pub inline fn Packing.unpack<m>(self, key: [u64]) -> State<m> {
   }
 
   State { bodies, uneaten: get_bits<m>(key, at, 64 * key.size - at) }
+}
+
+// Does the same for a key of one word, with no branches.
+inline fn Packing.unpack_word<m>(self, word: u64) -> State<m> {
+  var rest = word, uneaten = Bits.empty<m>()
+  first = @take_body<m>(edit rest)
+  second = @take_body<m>(edit rest)
+  uneaten.words[0] = rest
+  State { bodies: [first, second], uneaten }
+}
+
+inline fn Packing.take_body<m>(self, edit word: u64) -> Body<m> {
+  length = Int(take_field(edit word, @length_bits))
+  head = Int(take_field(edit word, @cell_bits))
+  var turns = Bits.empty<m>()
+  turns.words[0] = take_field(edit word, turn_bits(length))
+  Body { head, length, turns }
+}
+
+inline fn take_field(edit word: u64, width: Int) -> u64 {
+  field = word & ((u64(1) << width) - 1)
+  word >>= width
+  field
 }
 
 inline fn turn_bits(length: Int) -> Int { 2 * max(length - 1, 0) }

@@ -49,7 +49,7 @@ pub fn Sweep.of(level: Scene) -> Sweep? {
 
 // Explores phases for as long as the sizes of all that it has explored stay within the budget.
 pub fn Sweep.advance(edit self, budget: Int) {
-  while @progress is :unfinished {
+  while @progress is :unfinished and budget > 0 {
     phases = @next_phases()
     size = phases.sum(phase => @size_of(phase))
     if phases.is_empty() {

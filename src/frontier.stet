@@ -1,0 +1,141 @@
+// The states that a search has expanded, and those that are waiting, in order of cost.
+//
+// They're divided into shards by their hash, and are expanded in rounds. In a round, each shard
+// collects the states that were sent to it, expands those that are new, and sends on a batch of the
+// cheapest that it has found. A thread only edits its own shard, so there are no locks, and the
+// answer is the same on any number of cores.
+import ./key_set { KeySet }
+import ./puzzle { Children, Puzzle }
+
+pub const shard_count = 8
+
+// A batch takes the newest states, so small batches head straight for the leaf, while large ones
+// keep the cores busy. They grow with the search.
+const smallest_batch = 48
+const states_per_batch_item = 16 * shard_count
+
+// A round with fewer words than this takes less time than waking the other cores.
+const words_for_all_cores = 2048
+
+// The keys that one shard has for each shard.
+type Outbox = List<List<u64>>
+
+type Shard {
+  seen: KeySet,
+  keys: List<u64> = [],  // These are in the order that they were expanded.
+  // Round r expanded the words at `round_starts[r]..round_starts[r + 1]`.
+  round_starts: List<Int> = [0],
+  // Repeats among these aren't dropped until they're collected, and the costliest never are.
+  waiting: Children,
+  inbox: List<u64> = [],
+  outbox: Outbox = List.filled(shard_count, []),
+}
+
+pub type Frontier {
+  pub readonly cost: Int,  // That of the states in the next round.
+  words: Size,
+  shards: List<Shard>,
+  // Each shard's outbox from the round before.
+  sent: List<Outbox> = List.filled(shard_count, List.filled(shard_count, [])),
+  round_costs: List<Int> = [],
+}
+
+// The first states are given as children of a state with this cost.
+pub fn Frontier.new(words: Size, cost: Int, take first: List<Children>) -> Frontier {
+  require first.size <= shard_count
+
+  shards = List.filled_by(shard_count, _ => Shard {
+    seen: KeySet.new(words),
+    waiting: first.pop() else Children {},
+  })
+
+  Frontier { cost, words, shards }
+}
+
+// How many states have been expanded.
+pub fn Frontier.states(self) -> Int { @shards.sum(shard => shard.seen.size) }
+
+// The key of an expanded state that's one move from a win.
+pub fn Frontier.winner(self) -> List<u64>? {
+  for shard in @shards {
+    if shard.waiting.winner is some(key) { return key }
+  }
+
+  none
+}
+
+// A state that costs more than `max_cost` is dropped.
+pub fn Frontier.run_round<n, m>(
+  edit self,
+  puzzle: Puzzle<n, m>,
+  max_cost: Int,
+  largest_batch: Size,
+) {
+  batch = min(smallest_batch + @states() / states_per_batch_item, largest_batch)
+  shards_per_core = if @words_sent() < words_for_all_cores { shard_count } else { 1 }
+  @shards.parallel_chunks(shards_per_core, (first, edit shards) => {
+    for i, edit shard in shards {
+      shard.inbox.clear()
+      for outbox in @sent { shard.inbox.extend(outbox[first + i]) }
+      shard.expand_inbox(puzzle, max_cost - @cost)
+
+      // Most keys are one word, and that call is compiled with no loops over a key's words.
+      if @words == 1 { shard.send(batch, 1) } else { shard.send(batch, @words) }
+    }
+  })
+
+  for own, edit shard in @shards { swap(edit @sent[own], edit shard.outbox) }
+  @round_costs.push(@cost)
+}
+
+// Goes on to the next cost if this one has no states left. Returns false if no cost has any.
+pub fn Frontier.advance(edit self) -> Bool {
+  if @words_sent() > 0 { return true }
+
+  for edit shard in @shards {
+    shard.waiting.by_extra_cost.remove(0)
+    shard.waiting.by_extra_cost.push([])
+  }
+
+  @cost += 1
+  @shards.any(shard => shard.waiting.by_extra_cost.any(keys => not keys.is_empty()))
+}
+
+// Visits the key and the cost of each expanded state, from the last round back to the first.
+pub inline fn Frontier.each_backward(self, visit: fn([u64], Int)) {
+  for round, cost in reverse @round_costs {
+    for shard in @shards {
+      for key in shard.keys_of(round).chunks(@words) { visit(key, cost) }
+    }
+  }
+}
+
+fn Frontier.words_sent(self) -> Int { @sent.sum(outbox => outbox.sum(keys => keys.size)) }
+
+inline fn Shard.keys_of(self, round: Int) -> [u64] {
+  @keys[@round_starts[round]..@round_starts[round + 1]]
+}
+
+fn Shard.expand_inbox<n, m>(edit self, puzzle: Puzzle<n, m>, max_extra: Int) {
+  first = @keys.size
+  @seen.add_all(@inbox, edit @keys)
+  @round_starts.push(@keys.size)
+  if first < @keys.size { puzzle.expand(@keys[first..], max_extra, edit @waiting) }
+}
+
+// Other cores have just read these lists, so a write to one is slow. In a loop of their own, many
+// such writes can be under way at once.
+inline fn Shard.send(edit self, batch: Size, words: Size) {
+  for edit keys in @outbox { keys.clear() }
+  edit cheapest = @waiting.by_extra_cost[0]
+  kept = max(cheapest.size - batch * words, 0)
+  for at in kept..cheapest.size by words {
+    key = cheapest[at..at + words]
+    edit keys = @outbox[shard_of(key)]
+    for word in key { keys.push(word) }
+  }
+
+  cheapest.truncate(kept)
+}
+
+inline fn shard_of(key: [u64]) -> Int { Int(key_set.hash(key) % shard_count) }
