@@ -64,12 +64,14 @@ pub fn Frontier.winner(self) -> List<u64>? {
   none
 }
 
-// A state that costs more than `max_cost` is dropped.
+// A state that costs more than `max_cost` is dropped. So is any that `screen` removes from the keys
+// that a shard has collected.
 pub fn Frontier.run_round<n, m>(
   edit self,
   puzzle: Puzzle<n, m>,
   max_cost: Int,
   largest_batch: Size,
+  screen: pure fn(Int, edit List<u64>),
 ) {
   batch = min(smallest_batch + @states() / states_per_batch_item, largest_batch)
   shards_per_core = if @words_sent() < words_for_all_cores { shard_count } else { 1 }
@@ -77,6 +79,7 @@ pub fn Frontier.run_round<n, m>(
     for i, edit shard in shards {
       shard.inbox.clear()
       for outbox in @sent { shard.inbox.extend(outbox[first + i]) }
+      screen(first + i, edit shard.inbox)
       shard.expand_inbox(puzzle, max_cost - @cost)
 
       // Most keys are one word, and that call is compiled with no loops over a key's words.
@@ -108,6 +111,21 @@ pub inline fn Frontier.each_backward(self, visit: fn([u64], Int)) {
       for key in shard.keys_of(round).chunks(@words) { visit(key, cost) }
     }
   }
+}
+
+pub fn Frontier.first_cost(self) -> Int { @round_costs.first() else @cost }
+
+// Visits the keys that one shard expanded in each round, with their cost.
+pub inline fn Frontier.each_round_of(self, shard: Int, visit: fn([u64], Int)) {
+  for round, cost in @round_costs { visit(@shards[shard].keys_of(round), cost) }
+}
+
+pub fn Frontier.set_of(self, shard: Int) -> read KeySet { @shards[shard].seen }
+
+pub fn Frontier.into_sets(take self) -> List<KeySet> {
+  var sets = List<KeySet>()
+  for shard in take @shards { sets.push(take shard.seen) }
+  sets
 }
 
 fn Frontier.words_sent(self) -> Int { @sent.sum(outbox => outbox.sum(keys => keys.size)) }

@@ -33,6 +33,24 @@ pub fn KeySet.add_all(edit self, keys: [u64], edit added: List<u64>) {
   if @key_words == 1 { @add_words(keys, edit added) } else { @add_long_keys(keys, edit added) }
 }
 
+// These three let a caller keep its own data by slot, once a set of one-word keys has stopped
+// growing.
+pub fn KeySet.slot_count(self) -> Size { 1 << @slot_bits }
+
+pub inline fn KeySet.word_at(self, slot: Size) -> u64 { @table[slot] }
+
+// A key that isn't in the set is given an empty slot.
+pub simd fn KeySet.each_slot_of(self, keys: [u64], visit: fn(u64, Int)) {
+  require @key_words == 1
+
+  var slots = [0; 64]
+  for batch in keys.chunks(slots.size) {
+    for key in batch { @prefetch([key]) }
+    for i, key in batch { slots[i] = slot_for(@table, @slot_bits, key) }
+    for i, key in batch { visit(key, slots[i]) }
+  }
+}
+
 // Whether a key is new is hard to predict, so nothing here branches on it.
 simd fn KeySet.add_words(edit self, keys: [u64], edit added: List<u64>) {
   var new = [u64(0); 64]
@@ -60,18 +78,21 @@ simd fn KeySet.add_words(edit self, keys: [u64], edit added: List<u64>) {
 
 // Returns whether the key is new.
 inline fn add_word(edit table: [u64], slot_bits: SlotBits, key: u64) -> Bool {
+  slot = slot_for(table, slot_bits, key)
+  replace(edit table[slot], key) != key
+}
+
+// Finds the slot that has the key, or else the empty one that it would go in.
+inline fn slot_for(table: [u64], slot_bits: SlotBits, key: u64) -> Int {
   var first = home_slot([key], slot_bits)
   loop {
-    edit group = table[first..first + group_size]
+    group = table[first..first + group_size]
     var usable: u64 = 0
     for i in 0..group_size {
       usable |= if (group[i] == key) | (group[i] == 0) { u64(1) << i } else { 0 }
     }
 
-    if usable != 0 {
-      return replace(edit group[usable.trailing_zeros()], key) != key
-    }
-
+    if usable != 0 { return first + usable.trailing_zeros() }
     first = (first + group_size) & ((1 << slot_bits) - 1)
   }
 }

@@ -6,8 +6,8 @@ import io
 import system
 import ./drawing
 import ./report
-import ./scene { Move, Scene }
-import ./search { Limits }
+import ./scene { Scene }
+import ./search { Findings, Limits }
 import ./solver { Piece, Verdict }
 
 type StateLimit = Int where it >= 1, "has to be at least 1"
@@ -66,19 +66,14 @@ fn run(level: Scene, options: Options) -> Exit {
 
   io.write_stdout(report.move_list(moves))
   if options.frames { io.write_stdout(report.frames(level, moves)) }
-  if options.solve_only {
-    :solved
-  } else {
-    audit(level, moves, findings.states, options.max_states)
-  }
+  if options.solve_only { :solved } else { audit(level, moves.size, findings, options.max_states) }
 }
 
 // A piece can take a long search, so the verdicts are printed as they come.
-fn audit(level: Scene, solution: [Move], states: Int, max_states: Int?) -> Exit {
+fn audit(level: Scene, shortest: Int, take findings: Findings, max_states: Int?) -> Exit {
   io.write_stdout(report.audit_heading)
-  shortest = solution.size
   var verdicts = List<(Piece, Verdict)>()
-  solver.judge_each(level, solution, states, max_states, (piece, verdict) => {
+  solver.judge_each(level, findings, max_states, (piece, verdict) => {
     io.write_stdout(report.verdict_line(piece, verdict, shortest))
     verdicts.push((piece, verdict))
   })

@@ -74,12 +74,25 @@ inline fn Puzzle.add_child<n, m>(
   extra = 1 + @estimate.of_state(child) - @estimate.of_state(parent)
   if child.is_won() {
     children.winner = @key_of(parent)
-  } else if extra <= max_extra {
-    if extra >= children.by_extra_cost.size { children.by_extra_cost.grow_to(extra + 1, []) }
-    edit keys = children.by_extra_cost[extra]
-    for _ in 0..@packing.words { keys.push(0) }
-    @packing.pack(child, edit keys.last_items(@packing.words))
+  } else {
+    @add(child, extra, max_extra, edit children)
   }
+}
+
+// Adds a state that isn't won, unless it costs too much more.
+pub inline fn Puzzle.add<n, m>(
+  self,
+  state: State<m>,
+  extra: Int,
+  max_extra: Int,
+  edit children: Children,
+) {
+  if extra > max_extra { return }
+
+  if extra >= children.by_extra_cost.size { children.by_extra_cost.grow_to(extra + 1, []) }
+  edit keys = children.by_extra_cost[extra]
+  for _ in 0..@packing.words { keys.push(0) }
+  @packing.pack(state, edit keys.last_items(@packing.words))
 }
 
 // Finds a move that leads to `child`, or to the same state with the caterpillars swapped.

@@ -6,8 +6,10 @@
 // If there's no solution, that would visit every state. So a search that goes on for long takes
 // turns with a sweep, which can count them all much sooner.
 import ./frontier { Frontier }
+import ./grid { Cell }
 import ./puzzle { Children, Puzzle }
 import ./scene { Move, Scene }
+import ./survey { Survey }
 import ./sweep { Sweep }
 import ./terrain { State }
 
@@ -16,7 +18,11 @@ const sweep_budget_per_state = 250
 
 pub type Outcome = solved(List<Move>) | unsolvable | gave_up
 
-pub data Findings { outcome: Outcome, states: Int }
+// A solution comes with the states that were searched for it.
+pub data Findings { outcome: Outcome, states: Int, frontier: Frontier? = none }
+
+// Says that the level is one that has been surveyed, less a piece of its scenery.
+pub data Origin { survey: read Survey, piece: Cell }
 
 pub data Limits {
   max_states: Int? = none,  // The search gives up if it holds more than this, and has no solution.
@@ -33,37 +39,49 @@ pub data Pace {
 }
 
 // Finds a shortest solution.
-pub fn search(level: Scene, limits: Limits, pace: Pace = Pace {}) -> Findings {
+pub fn search(
+  level: Scene,
+  limits: Limits,
+  pace: Pace = Pace {},
+  origin: Origin? = none,
+) -> Findings {
   // Each size of bitboard and of body gets its own machine code.
   cells = level.width * level.height
   length = level.longest_possible_body()
-  if length > 128 { return search_sized<64, 128>(level, limits, pace) }
-  if length > 32 { return search_sized<64, 4>(level, limits, pace) }
-  if cells > 1024 { return search_sized<64, 1>(level, limits, pace) }
-  if cells > 512 { return search_sized<16, 1>(level, limits, pace) }
-  if cells > 256 { return search_sized<8, 1>(level, limits, pace) }
-  if cells > 128 { return search_sized<4, 1>(level, limits, pace) }
-  search_sized<2, 1>(level, limits, pace)
+  if length > 128 { return search_sized<64, 128>(level, limits, pace, origin) }
+  if length > 32 { return search_sized<64, 4>(level, limits, pace, origin) }
+  if cells > 1024 { return search_sized<64, 1>(level, limits, pace, origin) }
+  if cells > 512 { return search_sized<16, 1>(level, limits, pace, origin) }
+  if cells > 256 { return search_sized<8, 1>(level, limits, pace, origin) }
+  if cells > 128 { return search_sized<4, 1>(level, limits, pace, origin) }
+  search_sized<2, 1>(level, limits, pace, origin)
 }
 
-fn search_sized<n, m>(level: Scene, limits: Limits, pace: Pace) -> Findings {
+fn search_sized<n, m>(
+  level: Scene,
+  limits: Limits,
+  pace: Pace,
+  origin: Origin? = none,
+) -> Findings {
   puzzle = Puzzle.of<n, m>(level)
+  if origin is some(known) and rules_out_a_win(puzzle, known, limits, pace) is some(states) {
+    return Findings { outcome: :unsolvable, states }
+  }
+
   start = puzzle.terrain.state_of<m>(level) else return Findings { outcome: :unsolvable, states: 0 }
   first = Children { by_extra_cost: [puzzle.key_of(start)] }
   var frontier = Frontier.new(puzzle.packing.words, puzzle.estimate.of_state(start), [first])
   var sweep = if limits.max_moves is none { Sweep.of(level) } else { none }
   max_cost = limits.max_moves else Int.max_value()
   while frontier.cost <= max_cost {
-    frontier.run_round(puzzle, max_cost, pace.largest_batch)
+    frontier.run_round(puzzle, max_cost, pace.largest_batch, (_, edit _) => {})
     states = frontier.states()
     if frontier.winner() is some(key) {
       moves = winning_moves(puzzle, frontier, start, puzzle.packing.unpack<m>(key))
-      return Findings { outcome: :solved(moves), states }
+      return Findings { outcome: :solved(moves), states, frontier }
     }
 
-    if is_over(states, limits.max_states) or is_over(states, limits.max_stored) {
-      return Findings { outcome: :gave_up, states }
-    }
+    if limits.is_exceeded_by(states) { return Findings { outcome: :gave_up, states } }
 
     if swept_without_a_win(edit sweep, pace.sweep_budget(states), limits) is some(all) {
       return Findings { outcome: :unsolvable, states: all }
@@ -73,6 +91,33 @@ fn search_sized<n, m>(level: Scene, limits: Limits, pace: Pace) -> Findings {
   }
 
   Findings { outcome: :unsolvable, states: frontier.states() }
+}
+
+// Searches only what the missing piece changes. If that shows that there's no solution within the
+// limit on moves, returns how many states it took.
+fn rules_out_a_win<n, m>(puzzle: Puzzle<n, m>, origin: Origin, limits: Limits, pace: Pace) -> Int? {
+  survey = origin.survey
+  max_cost = survey.shortest - 1
+  if limits.max_moves != max_cost { return none }
+
+  departures = try survey.departures(puzzle, origin.piece)
+  var frontier = Frontier.new(puzzle.packing.words, survey.first_cost, departures)
+  loop {
+    cost = frontier.cost
+    if cost > max_cost { return frontier.states() }
+    frontier.run_round(
+      puzzle,
+      max_cost,
+      pace.largest_batch,
+      (shard, edit keys) => survey.drop_known(shard, cost, edit keys),
+    )
+    if frontier.winner() is not none or limits.is_exceeded_by(frontier.states()) { return none }
+    if not frontier.advance() { return frontier.states() }
+  }
+}
+
+fn Limits.is_exceeded_by(self, stored: Int) -> Bool {
+  is_over(stored, @max_states) or is_over(stored, @max_stored)
 }
 
 fn is_over(states: Int, limit: Int?) -> Bool { limit is some(most) and states > most }

@@ -2,7 +2,8 @@
 import parallel
 import ./grid { Cell, Direction }
 import ./scene { Move, Scene, Thing }
-import ./search { Findings, Limits, Pace }
+import ./search { Findings, Limits, Origin, Pace }
+import ./survey { Survey }
 
 // A few pieces are judged side by side, while their searches are small. Those that store more
 // states than this start again, and take turns, so that only one large search is in memory.
@@ -15,10 +16,15 @@ const room_to_spare = 16
 // Most pieces can be spared, and then the sweep's time is wasted.
 const piece_pace = Pace { sweep_share: 1 }
 
-pub fn solve(level: Scene, limits: Limits, pace: Pace = Pace {}) -> Findings {
+pub fn solve(
+  level: Scene,
+  limits: Limits,
+  pace: Pace = Pace {},
+  origin: Origin? = none,
+) -> Findings {
   claim if result.outcome is :solved(moves) { level.is_solved_by(moves) }
 
-  findings = search.search(level, limits, pace)
+  findings = search.search(level, limits, pace, origin)
   if findings.outcome is :solved(moves) and not level.is_solved_by(moves) {
     panic("the search's solution doesn't work")
   }
@@ -39,22 +45,24 @@ pub fn pieces(level: Scene) -> List<Piece> {
     .sorted_by(piece => (piece.cell.row, piece.cell.column))
 }
 
-// Judges every piece, given a shortest solution and the number of states that it took to find.
+// Judges every piece, given the findings that solved the level.
 // It tells each verdict in reading order, without waiting for any large search that comes later.
 pub fn judge_each<E>(
   level: Scene,
-  solution: [Move],
-  states: Int,
+  take solved: Findings,
   max_states: Int?,
   tell: fn(Piece, Verdict) fails E,
   small: Int = small_search,
 ) {
+  Findings { outcome, states, frontier } = take solved
+  :solved(solution) = outcome else panic("only a level with a solution is judged")
+  survey = if take frontier is some(searched) { Survey.of(level, searched) } else { none }
   var known: List<List<Move>> = [solution]
   for group in pieces(level).chunks(pieces_at_once) {
     first_verdicts: List<Verdict> = if states > small / room_to_spare {
       List.filled(group.size, :undecided)
     } else {
-      parallel.map(group, piece => judge(level, piece, known, Limits {
+      parallel.map(group, piece => judge(level, piece, known, survey, Limits {
         max_states,
         max_stored: small,
       }))
@@ -62,7 +70,10 @@ pub fn judge_each<E>(
 
     for i, piece in group {
       var verdict = first_verdicts[i]
-      if verdict is :undecided { verdict = judge(level, piece, known, Limits { max_states }) }
+      if verdict is :undecided {
+        verdict = judge(level, piece, known, survey, Limits { max_states })
+      }
+
       if verdict is :unnecessary(moves) { known.push_unique(moves) }
       tell(piece, verdict)
     }
@@ -70,7 +81,13 @@ pub fn judge_each<E>(
 }
 
 // `known` has moves that may well work without the piece. The first is a shortest solution with it.
-fn judge(level: Scene, piece: Piece, known: [List<Move>], limits: Limits) -> Verdict {
+fn judge(
+  level: Scene,
+  piece: Piece,
+  known: [List<Move>],
+  survey: Survey?,
+  limits: Limits,
+) -> Verdict {
   // Something is called unnecessary only if the level was solved again without it.
   claim if result is :unnecessary(moves) { level.without(piece.cell).is_solved_by(moves) }
 
@@ -80,7 +97,13 @@ fn judge(level: Scene, piece: Piece, known: [List<Move>], limits: Limits) -> Ver
   // If a known solution still works, the search only has to look for a shorter one.
   best = shortest_that_solves(rest, known)
   max_moves = best.map(moves => moves.size - 1)
-  match solve(rest, Limits { ..limits, max_moves }, piece_pace).outcome {
+  origin = if survey is some(found) and piece.thing is not :food {
+    Origin { survey: found, piece: piece.cell }
+  } else {
+    none
+  }
+
+  match solve(rest, Limits { ..limits, max_moves }, piece_pace, origin).outcome {
     :solved(moves) => :unnecessary(moves)
     :unsolvable => if best is some(moves) { :unnecessary(moves) } else { :needed }
     :gave_up => :undecided

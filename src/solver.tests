@@ -20,8 +20,10 @@ fn check_verdict(level: Scene, piece: Piece, verdict: Verdict) {
 }
 
 fn judge_alone(level: Scene, piece: Piece, max_states: Int?) -> Verdict {
-  solution: List<Move> = if solve(level, Limits {}).outcome is :solved(moves) { moves } else { [] }
-  judge(level, piece, [solution], Limits { max_states })
+  findings = solve(level, Limits {})
+  solution: List<Move> = if findings.outcome is :solved(moves) { moves } else { [] }
+  survey = if findings.frontier is some(frontier) { Survey.of(level, frontier) } else { none }
+  judge(level, piece, [solution], survey, Limits { max_states })
 }
 
 test "each verdict agrees with a plain search of the redrawn level" {
@@ -34,10 +36,12 @@ test "each verdict agrees with a plain search of the redrawn level" {
 test "the verdicts are right and in order, whether none, some or all of the searches are small" {
   set_time_limit(120s)
   level = random_level(u64(each(0..60)), 5, 4, 3)
-  :solved(solution) = solve(level, Limits {}).outcome else return
+  findings = solve(level, Limits {})
+  if findings.outcome is not :solved(_) { return }
+
   (states, small) = each((2, 1), (0, 8), (0, small_search))
   var told = List<Piece>()
-  judge_each(level, solution, states, none, (piece, verdict) => {
+  judge_each(level, Findings { ..findings, states }, none, (piece, verdict) => {
     check_verdict(level, piece, verdict)
     told.push(piece)
   }, small)

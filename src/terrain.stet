@@ -67,12 +67,25 @@ fn Terrain.add_cell<n>(edit self, level: Scene, cell: Cell) {
   @exits[number] = exits
 }
 
-fn Terrain.number_of<n>(self, cell: Cell) -> CellNumber { cell.column * @height + cell.row }
+pub fn Terrain.number_of<n>(self, cell: Cell) -> CellNumber { cell.column * @height + cell.row }
 
 // Returns none if there's scenery or an edge in the way.
 pub fn Terrain.neighbor<n>(self, cell: CellNumber, direction: Direction) -> CellNumber? {
   way = Int(direction)
   if @exits[cell] >> way & 1 == 0 { none } else { cell + @strides[way] }
+}
+
+pub inline fn Terrain.direction_between<n>(self, from: CellNumber, to: CellNumber) -> Direction? {
+  Direction.all.first_where(
+    direction => from + @strides[Int(direction)] == to and @neighbor(from, direction) == to
+  )
+}
+
+// One that's home needs no hold.
+pub inline fn Terrain.is_held_by_scenery<n, m>(self, body: Body<m>) -> Bool {
+  var is_held = body.is_home()
+  body.each_cell(@strides, cell => { is_held |= @holds.has(cell) })
+  is_held
 }
 
 // Encodes a scene of this terrain once it has come to rest. Returns none if someone falls out.
@@ -83,7 +96,12 @@ pub fn Terrain.state_of<n, m>(self, scene: Scene) -> State<m>? {
   }
 
   bodies = [@body_of<m>(scene.body(:a)), @body_of<m>(scene.body(:b))]
-  var position = @position_of(State { bodies, uneaten })
+  @settled(State { bodies, uneaten })
+}
+
+// Lets everything fall. Returns none if someone falls out.
+pub fn Terrain.settled<n, m>(self, state: State<m>) -> State<m>? {
+  var position = @position_of(state)
   if @settle(edit position) { position.state } else { none }
 }
 
