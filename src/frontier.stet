@@ -12,10 +12,10 @@ pub const shard_count = 8
 // A batch takes the newest states, so small batches head straight for the leaf, while large ones
 // keep the cores busy. They grow with the search.
 const smallest_batch = 48
-const states_per_batch_item = 16 * shard_count
+const states_per_batch_item = 6 * shard_count
 
 // A round with fewer words than this takes less time than waking the other cores.
-const words_for_all_cores = 2048
+const words_for_all_cores = 600
 
 // The keys that one shard has for each shard.
 type Outbox = List<List<u64>>
@@ -37,7 +37,7 @@ pub type Frontier {
   shards: List<Shard>,
   // Each shard's outbox from the round before.
   sent: List<Outbox> = List.filled(shard_count, List.filled(shard_count, [])),
-  round_costs: List<Int> = [],
+  pub readonly round_costs: List<Int> = [],
 }
 
 // The first states are given as children of a state with this cost.
@@ -74,8 +74,7 @@ pub fn Frontier.run_round<n, m>(
   screen: pure fn(Int, edit List<u64>),
 ) {
   batch = min(smallest_batch + @states() / states_per_batch_item, largest_batch)
-  shards_per_core = if @words_sent() < words_for_all_cores { shard_count } else { 1 }
-  @shards.parallel_chunks(shards_per_core, (first, edit shards) => {
+  @shards.parallel_chunks(shards_per_core(@words_sent()), (first, edit shards) => {
     for i, edit shard in shards {
       shard.inbox.clear()
       for outbox in @sent { shard.inbox.extend(outbox[first + i]) }
@@ -104,13 +103,21 @@ pub fn Frontier.advance(edit self) -> Bool {
   @shards.any(shard => shard.waiting.by_extra_cost.any(keys => not keys.is_empty()))
 }
 
-// Visits the key and the cost of each expanded state, from the last round back to the first.
-pub inline fn Frontier.each_backward(self, visit: fn([u64], Int)) {
-  for round, cost in reverse @round_costs {
-    for shard in @shards {
-      for key in shard.keys_of(round).chunks(@words) { visit(key, cost) }
+// Finds the first key that a round expanded which passes the test.
+pub fn Frontier.find_in_round(self, round: Int, test: pure fn([u64]) -> Bool) -> List<u64>? {
+  var found: List<List<u64>?> = List.filled(shard_count, none)
+  words = @shards.sum(shard => shard.keys_of(round).size)
+  found.parallel_chunks(shards_per_core(words), (first, edit keys) => {
+    for i, edit result in keys {
+      for key in @shards[first + i].keys_of(round).chunks(@words) {
+        if not test(key) { continue }
+        result = key.list()
+        break
+      }
     }
-  }
+  })
+
+  try found.first_where(key => key is not none)
 }
 
 pub fn Frontier.first_cost(self) -> Int { @round_costs.first() else @cost }
@@ -126,6 +133,10 @@ pub fn Frontier.into_sets(take self) -> List<KeySet> {
   var sets = List<KeySet>()
   for shard in take @shards { sets.push(take shard.seen) }
   sets
+}
+
+fn shards_per_core(words: Int) -> Int {
+  if words < words_for_all_cores { shard_count } else { 1 }
 }
 
 fn Frontier.words_sent(self) -> Int { @sent.sum(outbox => outbox.sum(keys => keys.size)) }

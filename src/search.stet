@@ -34,8 +34,8 @@ pub data Limits {
 // is.
 pub data Pace {
   largest_batch: Size = 8192,
-  states_before_sweep: Int = 40_000,  // Most solutions are found in fewer.
-  sweep_share: Int = 4,  // After that, the sweep gets about this many times the search's own time.
+  states_before_sweep: Int = 200_000,  // Most solutions are found in fewer.
+  sweep_share: Int = 16,  // After that, the sweep gets about this many times the search's own time.
 }
 
 // Finds a shortest solution.
@@ -162,16 +162,18 @@ fn winning_moves<n, m>(
 // Lists the states from the winner back to the start. To save memory, no state records its parent.
 // But a parent is expanded before its child, so one pass back through the rounds finds them all.
 fn lineage<n, m>(puzzle: Puzzle<n, m>, frontier: Frontier, winner: State<m>) -> List<State<m>> {
-  var states: List<State<m>> = [winner], child = winner
-  frontier.each_backward((key, cost) => {
-    state = puzzle.packing.unpack<m>(key)
-    moves_to_state = cost - puzzle.estimate.of_state(state)
-    moves_to_child = frontier.cost - states.size
-    if moves_to_state + 1 == moves_to_child and puzzle.move_to(state, child) is not none {
-      states.push(state)
-      child = state
-    }
-  })
+  var states: List<State<m>> = [winner]
+  for round, cost in reverse frontier.round_costs {
+    child = states[states.size - 1]
+    moves_to_parent = frontier.cost - states.size - 1
+    parent = frontier.find_in_round(round, key => {
+      state = puzzle.packing.unpack<m>(key)
+      moves_to_parent + puzzle.estimate.of_state(state) == cost
+        and puzzle.move_to(state, child) is not none
+    })
+
+    if parent is some(key) { states.push(puzzle.packing.unpack<m>(key)) }
+  }
 
   states
 }

@@ -14,7 +14,7 @@ const pieces_at_once = 24
 const room_to_spare = 16
 
 // Most pieces can be spared, and then the sweep's time is wasted.
-const piece_pace = Pace { sweep_share: 1 }
+const piece_pace = Pace { states_before_sweep: 40_000, sweep_share: 1 }
 
 pub fn solve(
   level: Scene,

@@ -4,7 +4,7 @@ set -e
 levels=$(dirname "$0")/../levels
 
 "$PROGRAM" --solve-only "$levels/canopy.txt" > out
-grep -q '^The shortest solution takes 34 moves (27,928 states searched)' out
+grep -q '^The shortest solution takes 34 moves (39,080 states searched)' out
 
 "$PROGRAM" "$levels/out_of_reach.txt" > out || [ $? = 1 ]
 grep -q '^No solution (96,545,724 states searched)' out
