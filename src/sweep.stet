@@ -13,9 +13,10 @@ import ./poses { Poses, strip_size }
 import ./scene { Scene }
 import ./side { Meals }
 
-// A phase's size is roughly the pairs of poses that it has room for. The phases that are explored
-// together add up to no more than this, which takes a few hundred megabytes.
-const max_size = 1 << 30
+// A phase's size is roughly the pairs of poses that it has room for, and it takes up to about a bit
+// of memory for each. Phases are explored together only while they're small.
+const max_size = 1 << 34
+const max_size_together = 1 << 32
 
 // A longer body has too many poses for that on any board.
 const max_length = 13
@@ -66,9 +67,10 @@ pub fn Sweep.advance(edit self, budget: Int) {
 // Chooses as many as fit of the phases that no other waiting one can lead to.
 fn Sweep.next_phases(self) -> List<Phase> {
   earliest = @waiting.map((phase, _) => meals_left(phase)).max()
-  var phases = List<Phase>(), room = max_size
+  var phases = List<Phase>(), room = max_size_together
   for phase, _ in @waiting {
-    if meals_left(phase) == earliest and @size_of(phase) <= room {
+    if meals_left(phase) == earliest
+        and @size_of(phase) <= if phases.is_empty() { max_size } else { room } {
       phases.push(phase)
       room -= @size_of(phase)
     }
@@ -82,8 +84,11 @@ fn Sweep.next_phases(self) -> List<Phase> {
 fn meals_left(phase: Phase) -> (Int, Bool) { (phase.uneaten.count_ones(), phase.shorter > 0) }
 
 fn Sweep.size_of(self, phase: Phase) -> Int {
-  if phase.longer > max_length { return max_size + 1 }
-  most_shapes(phase.longer) * @board.size() * max(most_shapes(phase.shorter) * @holds, strip_size)
+  if phase.longer > max_length { return Int.max_value() }
+
+  poses = most_shapes(phase.longer) * @board.size()
+  perches = max(most_shapes(phase.shorter) * @holds, strip_size)
+  poses.checked_mul(perches) else Int.max_value()
 }
 
 // No turn goes straight back.

@@ -46,3 +46,8 @@ test "it gives no verdict on long bodies or much food" {
   expect Sweep.of(scene_of("AB#@{"*".repeat(65)} {"#".repeat(69)}")) is none
   check_against_plain(scene_of("{"*".repeat(63)}@#*AB {"#".repeat(68)}"))
 }
+
+test "a phase whose size overflows is too large" {
+  bodies = "{"v ".repeat(12)}A {"v ".repeat(12)}B "
+  expect finished(scene_of("{bodies}{"% . . ".repeat(1356)}@")).progress == :too_large
+}
