@@ -90,6 +90,8 @@ pub simd fn Block.make_moves(edit self, tables: Tables, keys: [u64]) {
   for k in 0..lanes {
     @first_shadow[k] = u32(rest[k] % (1 << shadowed_food)) * tables.shadows.cell_count
     body_bits = 2 * label_bits + @bodies[0].turn_bits[k] + @bodies[1].turn_bits[k]
+
+    // This puts the food back in its place. A shift can't, as the bodies may fill all 64 bits.
     @food_bits[k] = rest[k].rotate_left(body_bits)
   }
 

@@ -9,6 +9,21 @@ grep -q '^The shortest solution takes 34 moves (39,080 states searched)' out
 "$PROGRAM" "$levels/out_of_reach.txt" > out || [ $? = 1 ]
 grep -q '^No solution (96,545,724 states searched)' out
 
+# These verdicts came from a breadth-first search for each piece. They leave out the moves and the
+# count of states, which depend on how a search breaks ties.
+for level in canopy ledges crossing feast detour; do
+  "$PROGRAM" "$levels/$level.txt" > "$level.out"
+  sed '1s/ (.*//; /^  [AB]:/d' "$level.out" | diff - "$(dirname "$0")/verdicts/$level.txt"
+done
+
+# Those don't depend on the number of cores, though.
+STET_CORES=1 "$PROGRAM" "$levels/crossing.txt" | diff - crossing.out
+
+# This body is too long for the sweep, so the search has to store each state.
+printf '%s\n' '......#@' '......##' '..>>B...' 'v<<<<<..' 'v.......' '>>>>>>A.' '########' > coiled
+"$PROGRAM" --max-states 25000000 coiled > out || [ $? = 3 ]
+grep -q '^Undecided: gave up after 25,0..,... states' out
+
 repeat() { printf "%$2s" '' | tr ' ' "$1"; }
 
 # A tunnel in 64 by 64 cells of rock, so that there are over 4,000 pieces to take away.
