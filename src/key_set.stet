@@ -4,7 +4,8 @@
 const initial_slot_bits = 4
 const prefetch_distance = 16
 
-// A lookup starts at the first slot of a group, so one vector compares all the likely slots.
+// A one-word key's lookup starts at the first slot of a group, so that one vector compares all the
+// likely slots.
 const group_size = 8
 
 type SlotBits = Int where initial_slot_bits <= it <= 48
@@ -30,7 +31,11 @@ pub inline fn hash(key: [u64]) -> u64 {
 
 // Adds keys that lie end to end, and appends those that are new to `added`. None may start with 0.
 pub fn KeySet.add_all(edit self, keys: [u64], edit added: List<u64>) {
-  if @key_words == 1 { @add_words(keys, edit added) } else { @add_long_keys(keys, edit added) }
+  match @key_words {
+    1 => @add_words(keys, edit added)
+    2 => @add_long_keys(2, keys, edit added)  // This is compiled with no loops over a key's words.
+    else => @add_long_keys(@key_words, keys, edit added)
+  }
 }
 
 // These three let a caller keep its own data by slot, once a set of one-word keys has stopped
@@ -115,9 +120,7 @@ fn KeySet.double(edit self) -> List<u64> {
 
 inline fn KeySet.is_too_small_for(self, size: Int) -> Bool { 4 * size > 3 << @slot_bits }
 
-fn KeySet.add_long_keys(edit self, keys: [u64], edit added: List<u64>) {
-  words = @key_words
-
+inline fn KeySet.add_long_keys(edit self, words: Size, keys: [u64], edit added: List<u64>) {
   // A large table isn't in the cache, so each key's slot is fetched some keys ahead.
   lead = prefetch_distance * words
   for at in 0..min(lead, keys.size) by words { @prefetch(keys[at..at + words]) }
@@ -161,5 +164,6 @@ inline fn KeySet.prefetch(self, key: [u64]) {
 }
 
 inline fn home_slot(key: [u64], slot_bits: SlotBits) -> Int {
-  Int(hash(key) >> (64 - slot_bits)) & ~(group_size - 1)
+  slot = Int(hash(key) >> (64 - slot_bits))
+  if key.size == 1 { slot & ~(group_size - 1) } else { slot }
 }

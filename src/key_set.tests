@@ -27,12 +27,12 @@ test "growing loses no key" {
 }
 
 test "a lookup wraps around from the last slot to the first" {
-  words = each(1, 2)
+  (words, room) = each((1, group_size), (2, 1))
   var set = KeySet.new(words), added = List<u64>()
   colliding = List
     .filled_by(200, i => List.filled(words, u64(i + 1)))
-    .filter(key => home_slot(key, initial_slot_bits) == 16 - group_size)
-  keys = colliding[..group_size + 2]
+    .filter(key => home_slot(key, initial_slot_bits) == 16 - room)
+  keys = colliding[..room + 2]
   for key in keys.repeat(2) { set.add_all(key, edit added) }
-  expect added == keys.flatten() and set.table[..2 * words] == keys[group_size..].flatten()
+  expect added == keys.flatten() and set.table[..2 * words] == keys[room..].flatten()
 }

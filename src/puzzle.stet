@@ -31,12 +31,30 @@ pub fn Puzzle.of<n, m>(level: Scene) -> Puzzle<n, m> {
 pub fn Puzzle.expand<n, m>(self, keys: [u64], max_extra: Int, edit children: Children) {
   if @tables is some(tables) {
     @expand_in_lanes(tables, keys, max_extra, edit children)
-    return
+  } else if @packing.words == 2 {
+    // This call is compiled with no loops over a key's words.
+    var key = [u64(0); 2]
+    @expand_each(keys, max_extra, edit key, edit children)
+  } else {
+    var key = List.filled(@packing.words, u64(0))
+    @expand_each(keys, max_extra, edit key, edit children)
   }
+}
 
-  for key in keys.chunks(@packing.words) {
-    state = @packing.unpack<m>(key)
-    @terrain.each_move(state, (_, next) => @add_child(state, next, max_extra, edit children))
+// Here and below, `key` is scratch space.
+inline fn Puzzle.expand_each<n, m>(
+  self,
+  keys: [u64],
+  max_extra: Int,
+  edit key: [u64],
+  edit children: Children,
+) {
+  for at in 0..keys.size by key.size {
+    state = @packing.unpack<m>(keys[at..at + key.size])
+    @terrain.each_move(
+      state,
+      (_, next) => @add_child(state, next, max_extra, edit key, edit children),
+    )
   }
 }
 
@@ -47,7 +65,7 @@ simd fn Puzzle.expand_in_lanes<n, m>(
   max_extra: Int,
   edit children: Children,
 ) {
-  var moves = Block.new()
+  var moves = Block.new(), word = [u64(0)]
   most = min(max_extra, block.max_extra_cost)
   children.by_extra_cost.grow_to(most + 1, [])
   for parents in keys.chunks(lanes) {
@@ -59,7 +77,7 @@ simd fn Puzzle.expand_in_lanes<n, m>(
     moves.each_left_over((lane, move) => {
       state = @packing.unpack<m>(parents.chunk(lane, 1))
       next = @terrain.after(state, move) else return
-      @add_child(state, next, max_extra, edit children)
+      @add_child(state, next, max_extra, edit word, edit children)
     })
   }
 }
@@ -69,13 +87,14 @@ inline fn Puzzle.add_child<n, m>(
   parent: State<m>,
   child: State<m>,
   max_extra: Int,
+  edit key: [u64],
   edit children: Children,
 ) {
   extra = 1 + @estimate.of_state(child) - @estimate.of_state(parent)
   if child.is_won() {
     children.winner = @key_of(parent)
   } else {
-    @add(child, extra, max_extra, edit children)
+    @add(child, extra, max_extra, edit key, edit children)
   }
 }
 
@@ -85,14 +104,14 @@ pub inline fn Puzzle.add<n, m>(
   state: State<m>,
   extra: Int,
   max_extra: Int,
+  edit key: [u64],
   edit children: Children,
 ) {
   if extra > max_extra { return }
 
   if extra >= children.by_extra_cost.size { children.by_extra_cost.grow_to(extra + 1, []) }
-  edit keys = children.by_extra_cost[extra]
-  for _ in 0..@packing.words { keys.push(0) }
-  @packing.pack(state, edit keys.last_items(@packing.words))
+  @packing.pack(state, edit key)
+  for word in key { children.by_extra_cost[extra].push(word) }
 }
 
 // Finds a move that leads to `child`, or to the same state with the caterpillars swapped.

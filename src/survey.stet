@@ -137,20 +137,19 @@ pub fn Survey.departures<n, m>(self, rest: Puzzle<n, m>, piece: Cell) -> List<Ch
 }
 
 fn Survey.departures_from<n, m>(self, shard: Int, rest: Puzzle<n, m>, gap: CellNumber) -> Children {
-  var children = Children {}
+  var children = Children {}, key = [u64(0)]
   max_extra = @shortest - 1 - @first_cost
   slots = @parts[shard].touching[gap]
   for slot in slots {
     state = rest.packing.unpack<m>([@sets[shard].word_at(slot)])
     margin = @parts[shard].margins[slot]
 
-    // A state that took no more moves than this one would cost this much more than the start,
-    // once its estimate is added.
-    extra = @shortest - margin - rest.estimate.of_state(state) - @first_cost
+    moves = @shortest - margin - rest.estimate.of_state(state)
     if not state.bodies.all(body => rest.terrain.is_held_by_scenery(body)) {
       fallen = rest.terrain.settled(state) else continue
       if fallen != state {
-        rest.add(fallen, extra + rest.estimate.of_state(fallen), max_extra, edit children)
+        extra = moves + rest.estimate.of_state(fallen) - @first_cost
+        rest.add(fallen, extra, max_extra, edit key, edit children)
         continue
       }
     }
@@ -161,7 +160,8 @@ fn Survey.departures_from<n, m>(self, shard: Int, rest: Puzzle<n, m>, gap: CellN
       if body.is_home() or step_cost >= margin { continue }
 
       next = rest.terrain.after(state, Move { who: Caterpillar.all[who], direction }) else continue
-      rest.add(next, extra + 1 + rest.estimate.of_state(next), max_extra, edit children)
+      extra = moves + 1 + rest.estimate.of_state(next) - @first_cost
+      rest.add(next, extra, max_extra, edit key, edit children)
     }
   }
 
