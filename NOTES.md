@@ -9,6 +9,10 @@ The spec is a brief, so these were decided here. Each is the owner's to overrule
   two that are each unnecessary may not both be spared.
 - **Is a wall unnecessary if it only blocks a shortcut?** Yes, since the level can be solved without
   it. The report gives the new length of the shortest solution, so that the designer can tell.
+- **Is the count of states searched part of the answer, or the choice among equally short solutions?**
+  No. Both depend on how the search works, so they can change when it's tuned, and so can what fits
+  within `--max-states`. The number of moves, the verdicts and the count for a level with no solution
+  can't.
 - **What is a two-bit turn?** The way that the body goes at that segment: up, down, left or right, and
   not an angle from the segment before.
 - **How large may a scene be?** The spec gives no limit, but a bitboard has a fixed size. The largest
