@@ -11,8 +11,12 @@ pub fn Scene.is_won(self) -> Bool { @a.is_empty() and @b.is_empty() }
 
 // Returns whether every move is allowed, and they bring both caterpillars to the leaf.
 pub fn Scene.is_solved_by(self, moves: [Move]) -> Bool {
+  claim result == @model().is_solved_by(moves)
+
   var now = @settled() catch _ { return false }
-  for move in moves {
+  for played, move in moves {
+    invariant @model().is_solved_by(moves) == now.model().is_won_by(moves[played..])
+
     now = now.after(move) catch _ { return false }
   }
 
@@ -22,12 +26,19 @@ pub fn Scene.is_solved_by(self, moves: [Move]) -> Bool {
 // Makes a move, and then lets everything fall.
 pub fn Scene.after(take self, move: Move) -> Scene {
   claim if succeeds { is_at_rest(result) }
+  claim match (old self).model().after(move) {
+    some(next) => succeeds and identical(result.model(), next)
+    none => fails
+  }
 
   @crawl(move)
   @settled()
 }
 
 fn Scene.crawl(edit self, move: Move) {
+  claim succeeds == (old self).model().can_crawl(move)
+  claim if succeeds { identical(@model(), (old self).model().crawled(move)) }
+
   // Until the mover leaves the scene, the bodies gain a segment for each thing that goes.
   claim if succeeds and not @body(move.who).is_empty() {
     @a.size + @b.size + @things.size == old (@a.size + @b.size + @things.size)
@@ -58,6 +69,11 @@ fn Scene.crawl(edit self, move: Move) {
 
 // Drops whoever isn't held up, a row at a time, until both are.
 pub fn Scene.settled(take self) -> Scene {
+  claim match (old self).model().settled() {
+    some(landed) => succeeds and identical(result.model(), landed)
+    none => fails
+  }
+
   claim if succeeds { is_at_rest(result) }
 
   // Falling changes nobody's length, and a scene that's at rest stays as it is.
@@ -67,25 +83,41 @@ pub fn Scene.settled(take self) -> Scene {
 
   claim if is_at_rest(old self) { succeeds and result == old self }
 
+  // Each body goes straight down in one piece, and nothing else moves or is eaten.
+  claim if succeeds {
+    has_fallen(old @a, result.a) and has_fallen(old @b, result.b)
+  }
+
+  claim if succeeds { identical(result.things, old @things) }
+
   loop {
     invariant if is_at_rest(old self) { identical(self, old self) }
+    invariant has_fallen(old @a, @a) and has_fallen(old @b, @b)
+    invariant identical(@model().settled(), (old self).model().settled())
 
     is_a_held = @is_held(@a, @b)
     is_b_held = @is_held(@b, @a)
     if is_a_held and is_b_held { return self }
 
+    spec next = @model().dropped()
     a = if is_a_held { @a } else { lowered(@a) }
     b = if is_b_held { @b } else { lowered(@b) }
+    prove spots(a) == next.a and spots(b) == next.b
+    prove is_within(a, next.width, next.height) == next.encloses(next.a)
+    prove is_within(b, next.width, next.height) == next.encloses(next.b)
     if not is_within(a, @width, @height) or not is_within(b, @width, @height) {
       fail Foul.falls_out
     }
 
     (@a, @b) = (a, b)
+    prove identical(@model(), next)
   }
 }
 
 // Standing on the other caterpillar only counts if that one is anchored.
 fn Scene.is_held(self, body: [Cell], other: [Cell]) -> Bool {
+  claim result == @model().is_held(spots(body), spots(other))
+
   body.is_empty()
     or @is_anchored(body)
     or (@is_anchored(other) and body.any(cell => other.has(cell.step(:down))))
@@ -93,6 +125,8 @@ fn Scene.is_held(self, body: [Cell], other: [Cell]) -> Bool {
 
 // A body is stiff, so one segment that stands on something or grips bark holds up all of it.
 fn Scene.is_anchored(self, body: [Cell]) -> Bool {
+  claim result == @model().has_hold(spots(body))
+
   body.any(cell => @things.has(cell.step(:down)) or @grips(cell))
 }
 
@@ -102,7 +136,11 @@ fn Scene.grips(self, cell: Cell) -> Bool {
     or @things.get(cell.step(:up)) == :bark
 }
 
-fn lowered(body: [Cell]) -> List<Cell> { body.map(cell => cell.step(:down)) }
+fn lowered(body: [Cell]) -> List<Cell> {
+  claim spots(result) == model.lowered(spots(body))
+
+  body.map(cell => cell.step(:down))
+}
 
 // Nothing hangs in the air: each caterpillar has a hold of its own, or else lies on one that has.
 // So two that support only each other are never at rest.
@@ -126,6 +164,15 @@ spec fn has_hold(scene: Scene, body: [Cell]) -> Bool {
 spec fn lies_on(upper: [Cell], lower: [Cell]) -> Bool {
   any high in upper {
     any low in lower { is_just_above(high, low) }
+  }
+}
+
+// Every segment is in the same column, and the same number of rows further down, if any.
+spec fn has_fallen(from: [Cell], to: [Cell]) -> Bool {
+  to.size == from.size and every i in 0..to.size {
+    to[i].column == from[i].column
+      and 0 <= to[i].row - from[i].row
+      and to[i].row - from[i].row == to[0].row - from[0].row
   }
 }
 

@@ -2,6 +2,7 @@
 part rules
 
 import ./grid { Cell, Direction }
+import ./model { Model, Spot }
 
 // The size of the largest bitboard.
 pub const max_cells = 4096
@@ -34,6 +35,7 @@ pub type Scene {
   claim every cell in @a { not @things.has(cell) and not @b.has(cell) }
   claim every cell in @b { not @things.has(cell) }
   claim is_within(@a, @width, @height) and is_within(@b, @width, @height)
+  claim every cell, _ in @things { 0 <= cell.column < @width and 0 <= cell.row < @height }
 
 pub fn Scene.new(
   width: Side,
@@ -47,9 +49,16 @@ pub fn Scene.new(
   require every cell in a { not things.has(cell) and not b.has(cell) }
   require every cell in b { not things.has(cell) }
   require is_within(a, width, height) and is_within(b, width, height)
+  require every cell, _ in things { 0 <= cell.column < width and 0 <= cell.row < height }
 
   Scene { width, height, things, a, b }
 }
+
+pub spec fn Scene.model(self) -> Model {
+  Model { width: @width, height: @height, things: SpecMap.of(@things), a: spots(@a), b: spots(@b) }
+}
+
+pub spec fn spots(body: [Cell]) -> [Spot] { body.map(cell => Spot.of(cell)) }
 
 pub fn Scene.body(self, who: Caterpillar) -> [Cell] {
   if who is :a { @a } else { @b }
