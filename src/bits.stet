@@ -4,7 +4,28 @@
 // Bit 0 is the lowest bit of the first word.
 pub data Bits<n> { words: [u64; n] }
 
-pub inline fn Bits.empty<n>() -> Bits<n> { Bits { words: [0; n] } }
+// This is false for a place that's outside the words.
+pub spec fn bit_of(words: [u64], at: Int) -> Bool {
+  0 <= at < 64 * words.size and has_bit(words[at / 64], at % 64)
+}
+
+pub spec fn Bits.is_set<n>(self, at: Int) -> Bool {
+  opaque
+
+  claim if result { 0 <= at < 64 * n }
+
+  bit_of(@words, at)
+}
+
+pub spec fn Bits.pair_at<n>(self, index: Int) -> Int {
+  Int(@is_set(2 * index)) + 2 * Int(@is_set(2 * index + 1))
+}
+
+pub inline fn Bits.empty<n>() -> Bits<n> {
+  claim every at in 0..64 * n { not result.is_set(at) }
+
+  Bits { words: [0; n] }
+}
 
 // This has no store at a varying index, so the result can stay in a register.
 pub inline fn Bits.only<n>(at: Size) -> Bits<n> {
@@ -20,40 +41,70 @@ pub inline fn Bits.is_empty<n>(self) -> Bool { not @overlaps(self) }
 
 pub inline fn Bits.count<n>(self) -> Int { @words.sum(word => word.count_ones()) }
 
-pub inline fn Bits.has<n>(self, at: Size) -> Bool { @words[at >> 6] & mask(at) != 0 }
+pub inline fn Bits.has<n>(self, at: Size) -> Bool {
+  claim result == @is_set(at)
 
-pub inline fn Bits.add<n>(edit self, at: Size) { @words[at >> 6] |= mask(at) }
+  @words[at >> 6] & mask(at) != 0
+}
 
-pub inline fn Bits.remove<n>(edit self, at: Size) { @words[at >> 6] &= ~mask(at) }
+pub inline fn Bits.add<n>(edit self, at: Size) {
+  claim every place in 0..64 * n { @is_set(place) == (place == at or (old self).is_set(place)) }
+
+  @words[at >> 6] |= mask(at)
+}
+
+pub inline fn Bits.remove<n>(edit self, at: Size) {
+  claim every place in 0..64 * n { @is_set(place) == (place != at and (old self).is_set(place)) }
+
+  @words[at >> 6] &= ~mask(at)
+}
 
 // Returns the number from 0 to 3 that's in bits 2 * index and 2 * index + 1.
 pub inline fn Bits.pair<n>(self, index: Size) -> Int {
+  claim result == @pair_at(index) and index < 32 * n
+
   Int((@words[index >> 5] >> (2 * (index & 31))) & 3)
 }
 
 pub inline fn Bits.clear_pair<n>(edit self, index: Size) {
+  claim every at in 0..64 * n { @is_set(at) == (at / 2 != index and (old self).is_set(at)) }
+
   @words[index >> 5] &= ~(u64(3) << (2 * (index & 31)))
 }
 
 pub inline fn Bits.overlaps<n>(self, other: Bits<n>) -> Bool {
+  claim result == any at in 0..64 * n { @is_set(at) and other.is_set(at) }
+
   var common: u64 = 0
-  for i in 0..n { common |= @words[i] & other.words[i] }
+  for i in 0..n {
+    invariant (common != 0) == any j in 0..i { @words[j] & other.words[j] != 0 }
+
+    common |= @words[i] & other.words[i]
+  }
+
+  proof words_overlap(self, other)
   common != 0
 }
 
 pub inline fn Bits.union<n>(self, other: Bits<n>) -> Bits<n> {
+  claim every at in 0..64 * n { result.is_set(at) == (@is_set(at) or other.is_set(at)) }
+
   var both = self
   for i in 0..n { both.words[i] |= other.words[i] }
   both
 }
 
 pub inline fn Bits.common<n>(self, other: Bits<n>) -> Bits<n> {
+  claim every at in 0..64 * n { result.is_set(at) == (@is_set(at) and other.is_set(at)) }
+
   var shared = self
   for i in 0..n { shared.words[i] &= other.words[i] }
   shared
 }
 
 pub inline fn Bits.without<n>(self, other: Bits<n>) -> Bits<n> {
+  claim every at in 0..64 * n { result.is_set(at) == (@is_set(at) and not other.is_set(at)) }
+
   var rest = self
   for i in 0..n { rest.words[i] &= ~other.words[i] }
   rest
@@ -62,6 +113,7 @@ pub inline fn Bits.without<n>(self, other: Bits<n>) -> Bits<n> {
 // Moves each bit to a higher place. Those that pass the end are dropped.
 pub inline fn Bits.shifted<n>(self, places: Int) -> Bits<n> {
   require 0 < places < 64
+  claim every at in 0..64 * n { result.is_set(at) == @is_set(at - places) }
 
   var moved = self
   for i in 0..n {
@@ -128,3 +180,15 @@ inline fn swap_corners<n>(edit rows: [Bits<n>], half: Int, low_halves: u64) {
 }
 
 inline fn mask(at: Size) -> u64 { u64(1) << (at & 63) }
+
+proof fn words_overlap<n>(one: Bits<n>, other: Bits<n>) {
+  claim every i in 0..n {
+    common = one.words[i] & other.words[i]
+    at = 64 * i + common.trailing_zeros()
+    if common != 0 { one.is_set(at) and other.is_set(at) }
+  }
+
+  claim every at in 0..64 * n {
+    if one.is_set(at) and other.is_set(at) { one.words[at / 64] & other.words[at / 64] != 0 }
+  }
+}
