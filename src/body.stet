@@ -1,4 +1,6 @@
 // A caterpillar as the search holds it: a head cell, and two bits for each segment behind it.
+part proofs/body
+
 import ./bits { Bits }
 import ./grid { Direction }
 import ./model { Spot }

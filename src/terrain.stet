@@ -1,8 +1,11 @@
 // The rules of the puzzle on bitboards, which is how the search plays them. A bitboard has n words,
 // and a bit for each cell. The cells are numbered down each column, so to fall is to shift by one.
+part encoding, proofs/terrain
+
 import ./bits { Bits }
-import ./body { Body, CellNumber, Strides, strides_for }
+import ./body { Body, CellNumber, Strides, are_strides_for, number_of, strides_for }
 import ./grid { Cell, Direction }
+import ./model { Model, Spot }
 import ./scene { Caterpillar, Move, Scene }
 
 // All that a move can change. Bit i of `uneaten` stands for the terrain's ith piece of food.
@@ -28,6 +31,7 @@ type Position<n, m> { state: State<m>, cells: [Bits<n>; 2], food: Bits<n> }
 
 pub fn Terrain.of<n>(level: Scene) -> Terrain<n> {
   require level.width * level.height <= 64 * n
+  claim result.fits(level.model())
 
   var terrain = Terrain {
     width: level.width,
@@ -41,30 +45,61 @@ pub fn Terrain.of<n>(level: Scene) -> Terrain<n> {
   }
 
   for column in 0..level.width {
-    for row in 0..level.height { terrain.add_cell(level, Cell { column, row }) }
+    invariant terrain.is_built_up_to(level.model(), column * level.height)
+
+    for row in 0..level.height {
+      invariant terrain.is_built_up_to(level.model(), column * level.height + row)
+
+      terrain.add_cell(level, Cell { column, row })
+    }
+  }
+
+  prove every spot: Spot {
+    if level.model().is_inside(spot) { number_of(spot, level.height) < level.width * level.height }
+  } by {
+    body.number_is_in_range(spot, level.width, level.height)
   }
 
   terrain
 }
 
 fn Terrain.add_cell<n>(edit self, level: Scene, cell: Cell) {
+  proved require level.model().is_inside(Spot.of(cell))
+  proved require @is_built_up_to(level.model(), number_of(Spot.of(cell), level.height))
+  claim @is_built_up_to(level.model(), number_of(Spot.of(cell), level.height) + 1)
+
   number = @number_of(cell)
   if level.things.get(cell) == :leaf { @leaves.add(number) }
   if level.things.get(cell) == :food { @food.push(number) }
   if cell.row == level.height - 1 { @bottom_row.add(number) }
+  if has_lasting_hold(level, cell) { @holds.add(number) }
+  @exits[number] = exits_of(level, cell)
+}
+
+fn has_lasting_hold(level: Scene, cell: Cell) -> Bool {
+  claim result == is_lasting_hold(level.model(), Spot.of(cell))
+
+  for direction in Direction.all {
+    thing = level.things.get(cell.step(direction))
+    is_floor = direction is :down and (thing == :rock or thing == :leaf)
+    if thing == :bark or is_floor { return true }
+  }
+
+  false
+}
+
+fn exits_of(level: Scene, cell: Cell) -> u8 {
+  claim result == exits_at(level.model(), Spot.of(cell))
 
   var exits: u8 = 0
   for direction in Direction.all {
     next = cell.step(direction)
     thing = level.things.get(next)
-    is_floor = direction is :down and (thing == :rock or thing == :leaf)
-    if thing == :bark or is_floor { @holds.add(number) }
-
     is_inside = 0 <= next.column < level.width and 0 <= next.row < level.height
     if is_inside and thing != :rock and thing != :bark { exits |= u8(1) << Int(direction) }
   }
 
-  @exits[number] = exits
+  exits
 }
 
 pub fn Terrain.number_of<n>(self, cell: Cell) -> CellNumber { cell.column * @height + cell.row }

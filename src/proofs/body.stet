@@ -1,0 +1,59 @@
+// Lemmas that tie a body's numbers to the spots that it stands for.
+part of body
+
+pub proof fn step_adds_stride(spot: Spot, direction: Direction, strides: Strides, height: Int) {
+  require are_strides_for(strides, height)
+  claim number_of(spot.step(direction), height) == number_of(spot, height) + strides[Int(direction)]
+}
+
+pub proof fn cells_are_the_spots<m>(body: Body<m>, spots: [Spot], strides: Strides, height: Int) {
+  require body.shows(spots, height), are_strides_for(strides, height)
+  claim every i in 0..spots.size { body.cell(i, strides) == number_of(spots[i], height) }
+
+  prove every i in 1..spots.size {
+    number_of(spots[i - 1], height)
+      == number_of(spots[i], height) + strides[body.turns.pair_at(i - 1)]
+  } by {
+    step_adds_stride(spots[i], body.turn(i - 1), strides, height)
+  }
+}
+
+pub proof fn follower_shows<m>(
+  now: Body<m>,
+  was: Body<m>,
+  spots: [Spot],
+  direction: Direction,
+  strides: Strides,
+  height: Int,
+) {
+  require was.shows(spots, height), are_strides_for(strides, height)
+  require was.length > 0, 0 < now.length <= was.length + 1, now.follows(was, direction, strides)
+  claim now.shows([spots[0].step(direction)] + spots[..now.length - 1], height)
+
+  step_adds_stride(spots[0], direction, strides, height)
+}
+
+pub proof fn numbers_are_in_order(one: Spot, other: Spot, height: Int) {
+  require 0 <= one.row < height, 0 <= other.row, one.column < other.column
+  claim number_of(one, height) < number_of(other, height)
+
+  prove (one.column + 1) * height <= other.column * height
+}
+
+pub proof fn numbers_are_unique(one: Spot, other: Spot, height: Int) {
+  about number_of(one, height), number_of(other, height)
+
+  require 0 <= one.row < height, 0 <= other.row < height
+
+  claim (number_of(one, height) == number_of(other, height)) == (one == other)
+
+  if one.column < other.column { numbers_are_in_order(one, other, height) }
+  if other.column < one.column { numbers_are_in_order(other, one, height) }
+}
+
+pub proof fn number_is_in_range(spot: Spot, width: Int, height: Int) {
+  require 0 <= spot.column < width, 0 <= spot.row < height
+  claim 0 <= number_of(spot, height) < width * height
+
+  numbers_are_in_order(spot, Spot { column: width, row: 0 }, height)
+}
