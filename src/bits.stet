@@ -17,6 +17,10 @@ pub spec fn Bits.is_set<n>(self, at: Int) -> Bool {
   bit_of(@words, at)
 }
 
+pub spec fn Bits.meets<n>(self, other: Bits<n>) -> Bool {
+  any at in 0..64 * n { @is_set(at) and other.is_set(at) }
+}
+
 pub spec fn Bits.pair_at<n>(self, index: Int) -> Int {
   Int(@is_set(2 * index)) + 2 * Int(@is_set(2 * index + 1))
 }
@@ -73,7 +77,7 @@ pub inline fn Bits.clear_pair<n>(edit self, index: Size) {
 }
 
 pub inline fn Bits.overlaps<n>(self, other: Bits<n>) -> Bool {
-  claim result == any at in 0..64 * n { @is_set(at) and other.is_set(at) }
+  claim result == @meets(other)
 
   var common: u64 = 0
   for i in 0..n {

@@ -47,3 +47,56 @@ pub spec fn exits_at(now: Model, spot: Spot) -> Int {
     + 4 * Int(now.is_open(spot.step(:left)))
     + 8 * Int(now.is_open(spot.step(:right)))
 }
+
+// The state stands for this scene, which is a sound one.
+pub spec fn Terrain.shows<n, m>(self, state: State<m>, now: Model) -> Bool {
+  @fits(now)
+    and now.is_sound()
+    and @shows_food(state.uneaten, now)
+    and state.bodies[0].shows(now.a, @height)
+    and state.bodies[1].shows(now.b, @height)
+}
+
+// The same, or else there's neither a state nor a scene.
+pub spec fn Terrain.agrees<n, m>(self, state: State<m>?, now: Model?) -> Bool {
+  if state is some(found) { now is some(scene) and @shows(found, scene) } else { now is none }
+}
+
+pub spec fn Terrain.shows_food<n, m>(self, uneaten: Bits<m>, now: Model) -> Bool {
+  opaque
+
+  every spot: Spot {
+    if now.is_inside(spot) {
+      @has_food(uneaten, number_of(spot, @height)) == (now.thing_at(spot) == :food)
+    }
+  }
+}
+
+pub spec fn Terrain.has_food<n, m>(self, uneaten: Bits<m>, cell: Int) -> Bool {
+  any i in 0..@food.size { @food[i] == cell and uneaten.is_set(i) }
+}
+
+// The position's state stands for this scene, and so do its bitboards.
+spec fn Terrain.draws<n, m>(self, position: Position<n, m>, now: Model) -> Bool {
+  @shows(position.state, now)
+    and @draws_food(position.food, position.state.uneaten)
+    and covers(position.cells[0], now.a, @height)
+    and covers(position.cells[1], now.b, @height)
+}
+
+spec fn Terrain.draws_food<n, m>(self, food: Bits<n>, uneaten: Bits<m>) -> Bool {
+  opaque
+
+  every at in 0..64 * n { food.is_set(at) == @has_food(uneaten, at) }
+}
+
+// The bitboard has these spots, and no others.
+spec fn covers<n>(cells: Bits<n>, spots: [Spot], height: Int) -> Bool {
+  opaque
+
+  (every spot in spots { cells.is_set(number_of(spot, height)) }) and every at in 0..64 * n {
+    if cells.is_set(at) {
+      any spot in spots { number_of(spot, height) == at }
+    }
+  }
+}

@@ -17,6 +17,10 @@ pub spec fn Spot.step(self, direction: Direction) -> Spot {
   }
 }
 
+pub spec fn Spot.is_beside(self, other: Spot) -> Bool {
+  other == @step(:up) or other == @step(:down) or other == @step(:left) or other == @step(:right)
+}
+
 // A body goes from the head to the tail, and is empty once it has reached a leaf.
 pub spec data Model {
   width: Side,
@@ -41,6 +45,19 @@ pub spec fn Model.thing_at(self, spot: Spot) -> Thing? {
 // There's no edge, rock or bark here.
 pub spec fn Model.is_open(self, spot: Spot) -> Bool {
   @is_inside(spot) and @thing_at(spot) != :rock and @thing_at(spot) != :bark
+}
+
+// Each body is connected and inside the scene, and overlaps neither itself nor anything else.
+pub spec fn Model.is_sound(self) -> Bool {
+  @has_room_for(@a) and @has_room_for(@b) and every spot in @a { not @b.has(spot) }
+}
+
+pub spec fn Model.has_room_for(self, body: [Spot]) -> Bool {
+  (every spot in body { @is_inside(spot) and @thing_at(spot) is none })
+    and (every j in 0..body.size {
+      every i in 0..j { body[i] != body[j] }
+    })
+    and every i in 1..body.size { body[i].is_beside(body[i - 1]) }
 }
 
 // A head can't enter rock, bark or a body, even its own tail, or cross the edge.
@@ -138,4 +155,14 @@ pub spec fn Model.is_won_by(self, moves: [Move]) -> Bool {
 // They fall before the first move, too.
 pub spec fn Model.is_solved_by(self, moves: [Move]) -> Bool {
   @settled() is some(start) and start.is_won_by(moves)
+}
+
+pub proof fn crawling_is_sound(now: Model, move: Move) {
+  require now.is_sound(), now.can_crawl(move)
+  claim now.crawled(move).is_sound()
+}
+
+pub proof fn dropping_is_sound(now: Model) {
+  require now.is_sound(), now.encloses(now.dropped().a), now.encloses(now.dropped().b)
+  claim now.dropped().is_sound()
 }

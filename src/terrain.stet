@@ -1,11 +1,13 @@
 // The rules of the puzzle on bitboards, which is how the search plays them. A bitboard has n words,
 // and a bit for each cell. The cells are numbered down each column, so to fall is to shift by one.
-part encoding, proofs/terrain
+part encoding, proofs/terrain, proofs/falling
 
 import ./bits { Bits }
-import ./body { Body, CellNumber, Strides, are_strides_for, number_of, strides_for }
+import ./body {
+  Body, CellNumber, Strides, are_strides_for, number_of, step_adds_stride, strides_for,
+}
 import ./grid { Cell, Direction }
-import ./model { Model, Spot }
+import ./model { Model, Spot, lowered }
 import ./scene { Caterpillar, Move, Scene }
 
 // All that a move can change. Bit i of `uneaten` stands for the terrain's ith piece of food.
@@ -252,28 +254,99 @@ inline fn Terrain.after_from<n, m>(
 
 // Drops whoever isn't held up, a row at a time. Returns false if someone falls out of the scene.
 inline fn Terrain.settle<n, m>(self, edit position: Position<n, m>) -> Bool {
-  loop {
-    // Without the bottom row, nothing wraps around to the top of the next column.
-    below = [
-      position.cells[0].without(@bottom_row).shifted(1),
-      position.cells[1].without(@bottom_row).shifted(1),
-    ]
-    var is_anchored = [false; 2]
-    for who in 0..2 {
-      is_anchored[who] = position.state.bodies[who].is_home()
-        | position.cells[who].overlaps(@holds)
-        | below[who].overlaps(position.food)
-    }
-
-    if is_anchored[0] & is_anchored[1] { return true }
-
-    // Support only passes from one that's anchored, so two that hold each other both fall.
-    for who in 0..2 {
-      if is_anchored[who] { continue }
-      if is_anchored[1 - who] and below[who].overlaps(position.cells[1 - who]) { return true }
-      if position.cells[who].overlaps(@bottom_row) { return false }
-      position.cells[who] = below[who]
-      position.state.bodies[who].head += 1
+  claim every start: Model {
+    if @draws(old position, start) {
+      if result {
+        start.settled() is some(end) and @shows(position.state, end)
+      } else {
+        start.settled() is none
+      }
     }
   }
+
+  spec var rows = 0
+  loop {
+    invariant rows >= 0
+    invariant every start: Model {
+      if @draws(old position, start) {
+        @draws(position, falling(start, rows))
+          and identical(falling(start, rows).settled(), start.settled())
+      }
+    }
+
+    match @drop(edit position) {
+      :at_rest => return true
+      :fell_out => return false
+      :fell => {}
+    }
+
+    spec rows += 1
+  }
+}
+
+type Drop = at_rest | fell | fell_out
+
+// Lowers whoever isn't held up by one row.
+inline fn Terrain.drop<n, m>(self, edit position: Position<n, m>) -> Drop {
+  claim every now: Model {
+    if @draws(old position, now) {
+      match result {
+        :at_rest => @draws(position, now) and identical(now.settled(), some(now))
+        :fell =>
+          @draws(position, now.dropped()) and identical(now.dropped().settled(), now.settled())
+        :fell_out => now.settled() is none
+      }
+    }
+  }
+
+  spec before = position
+  below = [@below(position.cells[0]), @below(position.cells[1])]
+  is_anchored = [@is_anchored(position, 0, below[0]), @is_anchored(position, 1, below[1])]
+  prove every now: Model {
+    if @draws(before, now) {
+      @tests_agree(before, now, 0, below[0]) and @tests_agree(before, now, 1, below[1])
+    }
+  } by {
+    support_agrees(self, before, now, 0, below[0])
+    support_agrees(self, before, now, 1, below[1])
+  }
+
+  if is_anchored[0] & is_anchored[1] { return :at_rest }
+
+  // Support only passes from one that's anchored, so two that hold each other both fall.
+  for who in 0..2 {
+    if is_anchored[who] { continue }
+    if is_anchored[1 - who] and below[who].overlaps(position.cells[1 - who]) { return :at_rest }
+    if position.cells[who].overlaps(@bottom_row) { return :fell_out }
+    position.cells[who] = below[who]
+    position.state.bodies[who].head += 1
+  }
+
+  prove every now: Model {
+    if @draws(before, now) {
+      @draws(position, now.dropped()) and identical(now.dropped().settled(), now.settled())
+    }
+  } by {
+    drop_agrees(self, before, position, now, below)
+  }
+
+  :fell
+}
+
+// Without the bottom row, nothing wraps around to the top of the next column.
+inline fn Terrain.below<n>(self, cells: Bits<n>) -> Bits<n> {
+  claim @is_below(result, cells)
+
+  cells.without(@bottom_row).shifted(1)
+}
+
+inline fn Terrain.is_anchored<n, m>(
+  self,
+  position: Position<n, m>,
+  who: Int,
+  below: Bits<n>,
+) -> Bool {
+  position.state.bodies[who].is_home()
+    | position.cells[who].overlaps(@holds)
+    | below.overlaps(position.food)
 }

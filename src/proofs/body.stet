@@ -57,3 +57,11 @@ pub proof fn number_is_in_range(spot: Spot, width: Int, height: Int) {
 
   numbers_are_in_order(spot, Spot { column: width, row: 0 }, height)
 }
+
+pub proof fn lowered_shows<m>(now: Body<m>, was: Body<m>, spots: [Spot], height: Int) {
+  require was.shows(spots, height), was.length > 0
+  require now.head == was.head + 1, now.length == was.length, identical(now.turns, was.turns)
+  claim now.shows(model.lowered(spots), height)
+
+  prove number_of(spots[0].step(:down), height) == number_of(spots[0], height) + 1
+}
