@@ -52,6 +52,7 @@ pub inline fn Bits.has<n>(self, at: Size) -> Bool {
 }
 
 pub inline fn Bits.add<n>(edit self, at: Size) {
+  claim at < 64 * n
   claim every place in 0..64 * n { @is_set(place) == (place == at or (old self).is_set(place)) }
 
   @words[at >> 6] |= mask(at)
@@ -129,10 +130,14 @@ pub inline fn Bits.shifted<n>(self, places: Int) -> Bits<n> {
 }
 
 // Visits the places of the bits that are set, from the lowest.
-pub inline fn Bits.each_set<n>(self, visit: fn(Size)) {
+pub inline fn Bits.each_set<n>(self, visit: fn(Int)) {
   for i in 0..n {
     var rest = @words[i]
     while rest != 0 {
+      invariant every k in 0..64 {
+        has_bit(rest, k) == (has_bit(@words[i], k) and k >= rest.trailing_zeros())
+      }
+
       visit(64 * i + rest.trailing_zeros())
       rest &= rest - 1
     }

@@ -115,13 +115,13 @@ inline fn Body.turns_after<m>(self, direction: Direction) -> Bits<m> {
   turns
 }
 
-// Visits the body's cells from the head to the tail.
-pub inline fn Body.each_cell<m>(self, strides: Strides, visit: fn(CellNumber)) {
+// Visits each segment's index and cell, from the head to the tail.
+pub inline fn Body.each_cell<m>(self, strides: Strides, visit: fn(Int, CellNumber)) {
   var cell: Int = @head
   for i in 0..@length {
     invariant cell == @cell(i, strides)
 
-    visit(cell)
+    visit(i, cell)
     cell -= strides[@turns.pair(i)]
   }
 }

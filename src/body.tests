@@ -2,7 +2,7 @@ const strides = strides_for(64)
 
 fn cells_of<m>(body: Body<m>) -> List<Int> {
   var cells = List<Int>()
-  body.each_cell(strides, cell => cells.push(cell))
+  body.each_cell(strides, (_, cell) => cells.push(cell))
   cells
 }
 

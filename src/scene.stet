@@ -58,6 +58,8 @@ pub spec fn Scene.model(self) -> Model {
   Model { width: @width, height: @height, things: SpecMap.of(@things), a: spots(@a), b: spots(@b) }
 }
 
+pub proof fn is_sound(scene: Scene) { claim scene.model().is_sound() }
+
 pub spec fn spots(body: [Cell]) -> [Spot] { body.map(cell => Spot.of(cell)) }
 
 pub fn Scene.body(self, who: Caterpillar) -> [Cell] {

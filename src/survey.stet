@@ -91,7 +91,7 @@ inline fn Layout.each_touched(self, body: Body<1>, visit: fn(Int)) {
   if body.is_home() { return }
 
   var all = Holders {}, walls = @walls[body.head]
-  body.each_cell(@terrain.strides, cell => {
+  body.each_cell(@terrain.strides, (_, cell) => {
     all.lowest = min(all.lowest, @holders[cell].lowest)
     all.highest = max(all.highest, @holders[cell].highest)
   })

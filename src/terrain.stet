@@ -4,11 +4,12 @@ part encoding, proofs/terrain, proofs/falling
 
 import ./bits { Bits }
 import ./body {
-  Body, CellNumber, Strides, are_strides_for, number_of, step_adds_stride, strides_for,
+  Body, CellNumber, Strides, are_strides_for, cells_are_the_spots, follower_shows, number_of,
+  step_adds_stride, strides_for,
 }
 import ./grid { Cell, Direction }
 import ./model { Model, Spot, lowered }
-import ./scene { Caterpillar, Move, Scene }
+import ./scene { Caterpillar, Move, Scene, is_sound, spots }
 
 // All that a move can change. Bit i of `uneaten` stands for the terrain's ith piece of food.
 pub data State<m> { bodies: [Body<m>; 2], uneaten: Bits<m> }
@@ -104,7 +105,11 @@ fn exits_of(level: Scene, cell: Cell) -> u8 {
   exits
 }
 
-pub fn Terrain.number_of<n>(self, cell: Cell) -> CellNumber { cell.column * @height + cell.row }
+pub fn Terrain.number_of<n>(self, cell: Cell) -> CellNumber {
+  claim result == number_of(Spot.of(cell), @height)
+
+  cell.column * @height + cell.row
+}
 
 // Returns none if there's scenery or an edge in the way.
 pub fn Terrain.neighbor<n>(self, cell: CellNumber, direction: Direction) -> CellNumber? {
@@ -121,23 +126,51 @@ pub inline fn Terrain.direction_between<n>(self, from: CellNumber, to: CellNumbe
 // One that's home needs no hold.
 pub inline fn Terrain.is_held_by_scenery<n, m>(self, body: Body<m>) -> Bool {
   var is_held = body.is_home()
-  body.each_cell(@strides, cell => { is_held |= @holds.has(cell) })
+  body.each_cell(@strides, (_, cell) => { is_held |= @holds.has(cell) })
   is_held
 }
 
 // Encodes a scene of this terrain once it has come to rest. Returns none if someone falls out.
 pub fn Terrain.state_of<n, m>(self, scene: Scene) -> State<m>? {
+  claim if @fits(scene.model()) { @agrees(result, scene.model().settled()) }
+
+  bodies = [@body_of<m>(scene.body(:a)), @body_of<m>(scene.body(:b))]
+  state = State { bodies, uneaten: @uneaten_in<m>(scene) }
+  prove if @fits(scene.model()) { @shows(state, scene.model()) } by { is_sound(scene) }
+  @settled(state)
+}
+
+fn Terrain.uneaten_in<n, m>(self, scene: Scene) -> Bits<m> {
+  claim if @fits(scene.model()) { @shows_food(result, scene.model()) }
+
   var uneaten = Bits.empty<m>()
   for cell, thing in scene.things {
+    invariant every place, what in scene.things {
+      if what is :food and not _rest.has(place) {
+        @has_food(uneaten, number_of(Spot.of(place), @height))
+      }
+    }
+
+    invariant every i in 0..@food.size {
+      if uneaten.is_set(i) {
+        any place, what in scene.things {
+          what is :food and @food[i] == number_of(Spot.of(place), @height)
+        }
+      }
+    }
+
     if thing is :food { uneaten.add(@food_index(@number_of(cell))) }
   }
 
-  bodies = [@body_of<m>(scene.body(:a)), @body_of<m>(scene.body(:b))]
-  @settled(State { bodies, uneaten })
+  uneaten
 }
 
 // Lets everything fall. Returns none if someone falls out.
 pub fn Terrain.settled<n, m>(self, state: State<m>) -> State<m>? {
+  claim every now: Model {
+    if @shows(state, now) { @agrees(result, now.settled()) }
+  }
+
   var position = @position_of(state)
   if @settle(edit position) { position.state } else { none }
 }
@@ -145,12 +178,19 @@ pub fn Terrain.settled<n, m>(self, state: State<m>) -> State<m>? {
 // Grows a body from its tail.
 fn Terrain.body_of<n, m>(self, cells: [Cell]) -> Body<m> {
   require cells.size <= 32 * m
+  claim if are_strides_for(@strides, @height) { result.shows(spots(cells), @height) }
 
   tail = cells.last() else return Body.home<m>()
   var body = Body { head: @number_of(tail), length: 1, turns: Bits.empty<m>() }
   for i in reverse 1..cells.size {
+    invariant if are_strides_for(@strides, @height) { body.shows(spots(cells)[i - 1..], @height) }
+
+    spec was = body
     direction = cells[i].direction_to(cells[i - 1]) else panic("a body is connected")
     body = body.grown(direction, @strides)
+    proof if are_strides_for(@strides, @height) {
+      follower_shows(body, was, spots(cells)[i..], direction, @strides, @height)
+    }
   }
 
   body
@@ -161,13 +201,56 @@ fn Terrain.food_index<n>(self, cell: CellNumber) -> Size {
 }
 
 inline fn Terrain.position_of<n, m>(self, state: State<m>) -> Position<n, m> {
-  var position = Position { state, cells: [Bits.empty<n>(); 2], food: Bits.empty<n>() }
-  for who in 0..2 {
-    state.bodies[who].each_cell(@strides, cell => position.cells[who].add(cell))
+  claim identical(result.state, state)
+  claim every now: Model {
+    if @shows(state, now) { @draws(result, now) }
   }
 
-  state.uneaten.each_set(i => position.food.add(@food[i]))
-  position
+  cells = [@cells_of(state.bodies[0]), @cells_of(state.bodies[1])]
+  Position { state, cells, food: @food_cells(state.uneaten) }
+}
+
+inline fn Terrain.cells_of<n, m>(self, body: Body<m>) -> Bits<n> {
+  claim every segments: List<Spot> {
+    if are_strides_for(@strides, @height) and body.shows(segments, @height) {
+      covers(result, segments, @height)
+    }
+  } by {
+    cells_are_the_spots(body, segments, @strides, @height)
+  }
+
+  var cells = Bits.empty<n>()
+  body.each_cell(@strides, (done, cell) => {
+    invariant every i in 0..done { cells.is_set(body.cell(i, @strides)) }
+    invariant every at in 0..64 * n {
+      if cells.is_set(at) {
+        any i in 0..done { body.cell(i, @strides) == at }
+      }
+    }
+
+    cells.add(cell)
+  })
+
+  cells
+}
+
+inline fn Terrain.food_cells<n, m>(self, uneaten: Bits<m>) -> Bits<n> {
+  claim @draws_food(result, uneaten)
+
+  var cells = Bits.empty<n>()
+  uneaten.each_set(next => {
+    invariant every i in 0..min(next, @food.size) {
+      if uneaten.is_set(i) { cells.is_set(@food[i]) }
+    }
+
+    invariant every at in 0..64 * n {
+      if cells.is_set(at) { @has_food(uneaten, at) }
+    }
+
+    cells.add(@food[next])
+  })
+
+  cells
 }
 
 // Visits each move that's allowed, with the state that it leaves once everything has fallen.
@@ -180,7 +263,7 @@ pub inline fn Terrain.each_move<n, m>(self, state: State<m>, visit: fn(Move, Sta
     if body.is_home() { continue }
 
     var tail = body.head, holds = 0
-    body.each_cell(@strides, cell => {
+    body.each_cell(@strides, (_, cell) => {
       tail = cell
       holds += Int(@holds.has(cell))
     })
@@ -221,7 +304,7 @@ inline fn Terrain.free_exits<n>(self, head: CellNumber, occupied: Bits<n>) -> u8
 // Makes a move that isn't blocked. Returns none if someone falls out of the scene.
 pub fn Terrain.after<n, m>(self, state: State<m>, move: Move) -> State<m>? {
   var tail: CellNumber = 0
-  state.bodies[Int(move.who)].each_cell(@strides, cell => { tail = cell })
+  state.bodies[Int(move.who)].each_cell(@strides, (_, cell) => { tail = cell })
   @after_from(@position_of(state), move, tail)
 }
 
