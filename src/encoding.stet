@@ -100,3 +100,19 @@ spec fn covers<n>(cells: Bits<n>, spots: [Spot], height: Int) -> Bool {
     }
   }
 }
+
+// The head has an exit that way, and no body is there.
+spec fn Terrain.is_free<n, m>(self, position: Position<n, m>, move: Move) -> Bool {
+  body = position.state.bodies[Int(move.who)]
+  target = body.head + @strides[Int(move.direction)]
+  body.length > 0
+    and body.head < 64 * n
+    and has_bit(@exits[body.head], Int(move.direction))
+    and not position.cells[0].is_set(target)
+    and not position.cells[1].is_set(target)
+}
+
+// This is the body's last cell, and its turns have room for another.
+spec fn Terrain.is_tail<n, m>(self, tail: Int, body: Body<m>) -> Bool {
+  tail == body.cell(body.length - 1, @strides) and body.length <= 32 * m
+}

@@ -1,6 +1,6 @@
 // The rules of the puzzle on bitboards, which is how the search plays them. A bitboard has n words,
 // and a bit for each cell. The cells are numbered down each column, so to fall is to shift by one.
-part encoding, proofs/terrain, proofs/falling
+part encoding, proofs/terrain, proofs/falling, proofs/crawling
 
 import ./bits { Bits }
 import ./body {
@@ -303,8 +303,18 @@ inline fn Terrain.free_exits<n>(self, head: CellNumber, occupied: Bits<n>) -> u8
 
 // Makes a move that isn't blocked. Returns none if someone falls out of the scene.
 pub fn Terrain.after<n, m>(self, state: State<m>, move: Move) -> State<m>? {
-  var tail: CellNumber = 0
-  state.bodies[Int(move.who)].each_cell(@strides, (_, cell) => { tail = cell })
+  claim every now: Model {
+    if @shows(state, now) and now.can_crawl(move) { @agrees(result, now.after(move)) }
+  }
+
+  body = state.bodies[Int(move.who)]
+  var tail = body.head
+  body.each_cell(@strides, (done, cell) => {
+    invariant tail == body.cell(done - 1, @strides) and done <= 32 * m
+
+    tail = cell
+  })
+
   @after_from(@position_of(state), move, tail)
 }
 
@@ -314,6 +324,28 @@ inline fn Terrain.after_from<n, m>(
   move: Move,
   tail: CellNumber,
 ) -> State<m>? {
+  proved require @is_tail(tail, before.state.bodies[Int(move.who)])
+  claim every now: Model {
+    if @draws(before, now) and now.can_crawl(move) { @agrees(result, now.after(move)) }
+  }
+
+  var position = @crawled(before, move, tail)
+  if @settle(edit position) { position.state } else { none }
+}
+
+inline fn Terrain.crawled<n, m>(
+  self,
+  before: Position<n, m>,
+  move: Move,
+  tail: CellNumber,
+) -> Position<n, m> {
+  proved require @is_tail(tail, before.state.bodies[Int(move.who)])
+  claim every now: Model {
+    if @draws(before, now) and now.can_crawl(move) { @draws(result, now.crawled(move)) }
+  } by {
+    redrawing_agrees(self, before, result, now, move)
+  }
+
   who = Int(move.who)
   body = before.state.bodies[who]
   target = body.head + @strides[Int(move.direction)]
@@ -332,7 +364,7 @@ inline fn Terrain.after_from<n, m>(
     position.cells[who].remove(tail)
   }
 
-  if @settle(edit position) { position.state } else { none }
+  position
 }
 
 // Drops whoever isn't held up, a row at a time. Returns false if someone falls out of the scene.

@@ -1,0 +1,222 @@
+// Lemmas for the proof that two-bit bodies crawl as the model does.
+part of terrain
+
+proof fn exit_is_open(now: Model, spot: Spot, direction: Direction, exits: u8) {
+  require exits == exits_at(now, spot)
+  claim has_bit(exits, Int(direction)) == now.is_open(spot.step(direction))
+
+  unfold exits_at(now, spot)
+  cases direction
+}
+
+// What the bitboards say about the cell that a head would go to.
+proof fn target_agrees<n, m>(
+  terrain: Terrain<n>,
+  position: Position<n, m>,
+  now: Model,
+  move: Move,
+) {
+  spec body = position.state.bodies[Int(move.who)]
+  spec target = body.head + terrain.strides[Int(move.direction)]
+
+  require terrain.draws(position, now), body.length > 0
+
+  claim now.can_crawl(move) == terrain.is_free(position, move)
+  claim if now.can_crawl(move) {
+    spot = now.body(move.who)[0].step(move.direction)
+    target == number_of(spot, now.height)
+      and 0 <= target < 64 * n
+      and terrain.leaves.is_set(target) == (now.thing_at(spot) == :leaf)
+      and position.food.is_set(target) == (now.thing_at(spot) == :food)
+  }
+
+  head = now.body(move.who)[0]
+  next = head.step(move.direction)
+  step_adds_stride(head, move.direction, terrain.strides, now.height)
+  spot_fits(terrain, now, head)
+  spot_fits(terrain, now, next)
+  exit_is_open(now, head, move.direction, terrain.exits[body.head])
+  food_is_drawn(terrain, position.food, position.state.uneaten, now, next)
+  if now.is_inside(next) {
+    prove position.cells[0].is_set(target) == now.a.has(next) by {
+      unfold covers(position.cells[0], now.a, now.height)
+    }
+
+    prove position.cells[1].is_set(target) == now.b.has(next) by {
+      unfold covers(position.cells[1], now.b, now.height)
+    }
+  }
+}
+
+proof fn meal_agrees<n, m>(
+  terrain: Terrain<n>,
+  before: Bits<m>,
+  after: Bits<m>,
+  now: Model,
+  next: Model,
+  eaten: Spot,
+) {
+  require terrain.fits(now), terrain.shows_food(before, now), now.is_inside(eaten)
+  require next.width == now.width, next.height == now.height
+  require every spot: Spot {
+    next.thing_at(spot) == if spot == eaten { none } else { now.thing_at(spot) }
+  }
+
+  require terrain.has_lost(after, before, number_of(eaten, now.height))
+  claim terrain.shows_food(after, next)
+
+  unfold terrain.fits(now)
+  unfold terrain.shows_food(before, now)
+}
+
+// Just the bit of the food in this cell has been cleared.
+spec fn Terrain.has_lost<n, m>(self, after: Bits<m>, before: Bits<m>, cell: Int) -> Bool {
+  any eaten in 0..@food.size {
+    @food[eaten] == cell
+      and every i in 0..64 * m { after.is_set(i) == (i != eaten and before.is_set(i)) }
+  }
+}
+
+// What a crawl does to a state.
+spec fn Terrain.has_crawled<n, m>(
+  self,
+  after: State<m>,
+  before: Position<n, m>,
+  move: Move,
+) -> Bool {
+  who = Int(move.who)
+  (now, was) = (after.bodies[who], before.state.bodies[who])
+  target = was.head + @strides[Int(move.direction)]
+  if not identical(after.bodies[1 - who], before.state.bodies[1 - who]) { return false }
+  if @leaves.is_set(target) {
+    now.length == 0 and now.is_tidy() and identical(after.uneaten, before.state.uneaten)
+  } else if before.food.is_set(target) {
+    now.length == was.length + 1
+      and now.follows(was, move.direction, @strides)
+      and @has_lost(after.uneaten, before.state.uneaten, target)
+  } else {
+    now.length == was.length
+      and now.follows(was, move.direction, @strides)
+      and identical(after.uneaten, before.state.uneaten)
+  }
+}
+
+proof fn crawl_agrees<n, m>(
+  terrain: Terrain<n>,
+  before: Position<n, m>,
+  after: State<m>,
+  now: Model,
+  move: Move,
+) {
+  require terrain.draws(before, now), now.can_crawl(move), terrain.has_crawled(after, before, move)
+  claim terrain.shows(after, now.crawled(move))
+
+  (who, next) = (Int(move.who), now.crawled(move))
+  target = now.body(move.who)[0].step(move.direction)
+  target_agrees(terrain, before, now, move)
+  model.crawling_is_sound(now, move)
+  still_fits(terrain, now, next)
+  if now.thing_at(target) == :food {
+    meal_agrees(terrain, before.state.uneaten, after.uneaten, now, next, target)
+  }
+
+  prove terrain.shows_food(after.uneaten, next)
+  if now.thing_at(target) != :leaf {
+    follower_shows(
+      after.bodies[who],
+      before.state.bodies[who],
+      now.body(move.who),
+      move.direction,
+      terrain.strides,
+      now.height,
+    )
+  }
+
+  cases move.who
+}
+
+// The cell ahead is added, and the tail's is removed unless the body has grown.
+proof fn follower_is_covered<n>(
+  after: Bits<n>,
+  before: Bits<n>,
+  now: Model,
+  body: [Spot],
+  target: Spot,
+  kept: Int,
+) {
+  require now.has_room_for(body), now.is_inside(target), not body.has(target)
+  require covers(before, body, now.height), 0 <= number_of(target, now.height) < 64 * n
+  require body.size > 0, body.size - 1 <= kept <= body.size
+  require every at in 0..64 * n {
+    after.is_set(at)
+      == ((at == number_of(target, now.height) or before.is_set(at))
+        and (kept == body.size or at != number_of(body[body.size - 1], now.height)))
+  }
+
+  claim covers(after, [target] + body[..kept], now.height)
+
+  moved = [target] + body[..kept]
+  unfold covers(before, body, now.height)
+  prove moved[0] == target and every i in 0..kept { moved[i + 1] == body[i] }
+}
+
+// What a crawl does to the bitboards.
+spec fn Terrain.is_redrawn<n, m>(
+  self,
+  after: Position<n, m>,
+  before: Position<n, m>,
+  move: Move,
+) -> Bool {
+  who = Int(move.who)
+  was = before.state.bodies[who]
+  target = was.head + @strides[Int(move.direction)]
+  tail = was.cell(was.length - 1, @strides)
+  (cells, old_cells) = (after.cells[who], before.cells[who])
+  if not identical(after.cells[1 - who], before.cells[1 - who]) { return false }
+  if @leaves.is_set(target) {
+    identical(after.food, before.food) and every at in 0..64 * n { not cells.is_set(at) }
+  } else if before.food.is_set(target) {
+    every at in 0..64 * n {
+      cells.is_set(at) == (at == target or old_cells.is_set(at))
+        and after.food.is_set(at) == (at != target and before.food.is_set(at))
+    }
+  } else {
+    identical(after.food, before.food) and every at in 0..64 * n {
+      cells.is_set(at) == (at != tail and (at == target or old_cells.is_set(at)))
+    }
+  }
+}
+
+proof fn redrawing_agrees<n, m>(
+  terrain: Terrain<n>,
+  before: Position<n, m>,
+  after: Position<n, m>,
+  now: Model,
+  move: Move,
+) {
+  require terrain.draws(before, now), now.can_crawl(move)
+  require terrain.has_crawled(after.state, before, move), terrain.is_redrawn(after, before, move)
+  claim terrain.draws(after, now.crawled(move))
+
+  (who, body) = (Int(move.who), now.body(move.who))
+  target = body[0].step(move.direction)
+  target_agrees(terrain, before, now, move)
+  crawl_agrees(terrain, before, after.state, now, move)
+  prove terrain.draws_food(after.food, after.state.uneaten) by {
+    unfold terrain.fits(now)
+    unfold terrain.draws_food(before.food, before.state.uneaten)
+  }
+
+  prove covers(after.cells[who], now.crawled(move).body(move.who), now.height) by {
+    cells_are_the_spots(before.state.bodies[who], body, terrain.strides, now.height)
+    if now.thing_at(target) == :food {
+      follower_is_covered(after.cells[who], before.cells[who], now, body, target, body.size)
+    }
+
+    if now.thing_at(target) is none {
+      follower_is_covered(after.cells[who], before.cells[who], now, body, target, body.size - 1)
+    }
+  }
+
+  cases move.who
+}
