@@ -103,6 +103,8 @@ spec fn covers<n>(cells: Bits<n>, spots: [Spot], height: Int) -> Bool {
 
 // The head has an exit that way, and no body is there.
 spec fn Terrain.is_free<n, m>(self, position: Position<n, m>, move: Move) -> Bool {
+  opaque
+
   body = position.state.bodies[Int(move.who)]
   target = body.head + @strides[Int(move.direction)]
   body.length > 0
@@ -115,4 +117,14 @@ spec fn Terrain.is_free<n, m>(self, position: Position<n, m>, move: Move) -> Boo
 // This is the body's last cell, and its turns have room for another.
 spec fn Terrain.is_tail<n, m>(self, tail: Int, body: Body<m>) -> Bool {
   tail == body.cell(body.length - 1, @strides) and body.length <= 32 * m
+}
+
+// In any scene that the state stands for, the move leads to the one that `next` stands for. If
+// `next` is none, the move isn't allowed.
+pub spec fn Terrain.leads_to<n, m>(self, state: State<m>, move: Move, next: State<m>?) -> Bool {
+  opaque
+
+  every now: Model {
+    if @shows(state, now) { @agrees(next, now.after(move)) }
+  }
 }

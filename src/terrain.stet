@@ -255,50 +255,145 @@ inline fn Terrain.food_cells<n, m>(self, uneaten: Bits<m>) -> Bits<n> {
 
 // Visits each move that's allowed, with the state that it leaves once everything has fallen.
 pub inline fn Terrain.each_move<n, m>(self, state: State<m>, visit: fn(Move, State<m>)) {
-  before = @position_of(state)
-  occupied = before.cells[0].union(before.cells[1])
-  edible = @leaves.union(before.food)
+  claim before offer<m>(move, next, _) { @leads_to(state, move, next) }
+
+  // No move that the rules allow is left out.
+  claim every move: Move { offer<m>(move) called or @leads_to(state, move, none) }
+
+  position = @position_of(state)
   for who in 0..2 {
-    body = state.bodies[who]
-    if body.is_home() { continue }
+    invariant every move: Move {
+      Int(move.who) >= who or offer<m>(move) called or @leads_to(state, move, none)
+    }
 
-    var tail = body.head, holds = 0
-    body.each_cell(@strides, (_, cell) => {
-      tail = cell
-      holds += Int(@holds.has(cell))
-    })
+    @each_move_of(position, who, visit)
+  }
+}
 
-    keeps_a_hold = holds > Int(@holds.has(tail))
-    is_other_safe = state.bodies[1 - who].is_home() | before.cells[1 - who].overlaps(@holds)
+inline fn Terrain.each_move_of<n, m>(
+  self,
+  position: Position<n, m>,
+  who: Int,
+  visit: fn(Move, State<m>),
+) {
+  proved require @is_drawn(position)
+  claim before offer<m>(move, next, _) { @leads_to(position.state, move, next) }
+  claim every move: Move {
+    Int(move.who) != who or offer<m>(move) called or @leads_to(position.state, move, none)
+  }
 
-    var exits = @free_exits(body.head, occupied)
-    while exits != 0 {
-      move = Move { who: Caterpillar.all[who], direction: Direction.all[exits.trailing_zeros()] }
-      exits &= exits - 1
-      target = body.head + @strides[Int(move.direction)]
+  body = position.state.bodies[who]
+  (tail, keeps_a_hold) = @tail_of(body)
+  is_other_safe =
+    position.state.bodies[1 - who].is_home() | position.cells[1 - who].overlaps(@holds)
+  edible = @leaves.union(position.food)
+  var exits = @free_exits(position, who)
+  prove every move: Move {
+    @is_free(position, move) or @leads_to(position.state, move, none)
+  } by {
+    blocked_move_agrees(self, position, move)
+  }
 
-      // Most moves eat nothing and leave both with a hold, so the shift is all that they need.
-      if is_other_safe & (keeps_a_hold | @holds.has(target)) & (not edible.has(target)) {
-        crawled = body.crawled(move.direction, @strides)
-        bodies = if who == 0 { [crawled, state.bodies[1]] } else { [state.bodies[0], crawled] }
-        visit(move, State { bodies, uneaten: state.uneaten })
-      } else if @after_from(before, move, tail) is some(next) {
-        visit(move, next)
-      }
+  while exits != 0 {
+    invariant every move: Move {
+      if Int(move.who) == who and has_bit(exits, Int(move.direction)) { @is_free(position, move) }
+    }
+
+    invariant every move: Move {
+      Int(move.who) != who
+        or has_bit(exits, Int(move.direction))
+        or offer<m>(move) called
+        or @leads_to(position.state, move, none)
+    }
+
+    move = Move { who: Caterpillar.all[who], direction: take_first(edit exits) }
+    target = body.head + @strides[Int(move.direction)]
+    prove Int(move.who) == who and @is_free(position, move)
+
+    // Most moves eat nothing and leave both with a hold, so the shift is all that they need.
+    if is_other_safe & (keeps_a_hold | @holds.has(target)) & (not edible.has(target)) {
+      offer(move, @shifted(position, move), visit)
+    } else {
+      fallen = @after_from(position, move, tail)
+      proof free_move_agrees(self, position, move, fallen)
+      if fallen is some(next) { offer(move, next, visit) }
     }
   }
 }
 
+inline fn Terrain.shifted<n, m>(self, before: Position<n, m>, move: Move) -> State<m> {
+  proved require @is_drawn(before) and @is_free(before, move) and @is_just_a_shift(before, move)
+  claim @leads_to(before.state, move, result) by { shift_agrees(self, before, move, result) }
+
+  state = before.state
+  crawled = state.bodies[Int(move.who)].crawled(move.direction, @strides)
+  bodies = if move.who is :a { [crawled, state.bodies[1]] } else { [state.bodies[0], crawled] }
+  State { bodies, uneaten: state.uneaten }
+}
+
+// A claim can't name the calls of a parameter, so `each_move` makes them all through this.
+inline fn offer<m>(move: Move, next: State<m>, visit: fn(Move, State<m>)) { visit(move, next) }
+
+inline fn take_first(edit exits: u8) -> Direction {
+  claim has_bit(old exits, Int(result))
+  claim every way in 0..4 {
+    has_bit(exits, way) == (way != Int(result) and has_bit(old exits, way))
+  }
+
+  first = Direction.all[exits.trailing_zeros()]
+  exits &= exits - 1
+  first
+}
+
+// Returns the body's last cell, and whether any other segment has a hold.
+inline fn Terrain.tail_of<n, m>(self, body: Body<m>) -> (CellNumber, Bool) {
+  claim @is_tail(result.0, body)
+  claim if result.1 { @has_hold_before(body, body.length - 1) }
+
+  var tail = body.head, holds = 0
+  body.each_cell(@strides, (done, cell) => {
+    invariant tail == body.cell(done - 1, @strides) and done <= 32 * m
+    invariant if holds > 0 { @has_hold_before(body, done) }
+    invariant if holds > Int(@holds.is_set(tail)) { @has_hold_before(body, done - 1) }
+
+    tail = cell
+    holds += Int(@holds.has(cell))
+  })
+
+  (tail, holds > Int(@holds.has(tail)))
+}
+
 // Returns a bit for each Direction that a head can go in. No branch here is hard to predict.
-inline fn Terrain.free_exits<n>(self, head: CellNumber, occupied: Bits<n>) -> u8 {
+inline fn Terrain.free_exits<n, m>(self, position: Position<n, m>, who: Int) -> u8 {
+  claim every move: Move {
+    if Int(move.who) == who {
+      has_bit(result, Int(move.direction)) == @is_free(position, move)
+    }
+  }
+
+  body = position.state.bodies[who]
+  if body.is_home() {
+    0
+  } else {
+    @exits_past(body.head, position.cells[0].union(position.cells[1]))
+  }
+}
+
+inline fn Terrain.exits_past<n>(self, head: CellNumber, occupied: Bits<n>) -> u8 {
+  claim head < 64 * n
+  claim every way in 0..4 {
+    has_bit(result, way)
+      == (has_bit(@exits[head], way) and not occupied.is_set(head + @strides[way]))
+  }
+
   var free: u8 = 0
   for way in 0..4 {
-    // Where there's no exit, this looks at the head's own cell, which is occupied.
+    // Where there's no exit, this looks at the head's own cell.
     stride = Int(@exits[head] >> way & 1) * @strides[way]
     free |= u8(not occupied.has(head + stride)) << way
   }
 
-  free
+  free & @exits[head]
 }
 
 // Makes a move that isn't blocked. Returns none if someone falls out of the scene.
@@ -307,14 +402,7 @@ pub fn Terrain.after<n, m>(self, state: State<m>, move: Move) -> State<m>? {
     if @shows(state, now) and now.can_crawl(move) { @agrees(result, now.after(move)) }
   }
 
-  body = state.bodies[Int(move.who)]
-  var tail = body.head
-  body.each_cell(@strides, (done, cell) => {
-    invariant tail == body.cell(done - 1, @strides) and done <= 32 * m
-
-    tail = cell
-  })
-
+  (tail, _) = @tail_of(state.bodies[Int(move.who)])
   @after_from(@position_of(state), move, tail)
 }
 

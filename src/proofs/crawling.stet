@@ -220,3 +220,112 @@ proof fn redrawing_agrees<n, m>(
 
   cases move.who
 }
+
+// The position's bitboards are those of its state.
+spec fn Terrain.is_drawn<n, m>(self, position: Position<n, m>) -> Bool {
+  opaque
+
+  every now: Model {
+    if @shows(position.state, now) { @draws(position, now) }
+  }
+}
+
+spec fn Terrain.has_hold_before<n, m>(self, body: Body<m>, end: Int) -> Bool {
+  any i in 0..end { @holds.is_set(body.cell(i, @strides)) }
+}
+
+proof fn blocked_move_agrees<n, m>(terrain: Terrain<n>, position: Position<n, m>, move: Move) {
+  require terrain.is_drawn(position)
+  claim terrain.is_free(position, move) or terrain.leads_to(position.state, move, none)
+
+  prove every now: Model {
+    if terrain.shows(position.state, now) and now.can_crawl(move) {
+      terrain.is_free(position, move)
+    }
+  } by {
+    target_agrees(terrain, position, now, move)
+  }
+}
+
+proof fn free_move_agrees<n, m>(
+  terrain: Terrain<n>,
+  position: Position<n, m>,
+  move: Move,
+  next: State<m>?,
+) {
+  require terrain.is_drawn(position), terrain.is_free(position, move)
+  require every now: Model {
+    if terrain.draws(position, now) and now.can_crawl(move) {
+      terrain.agrees(next, now.after(move))
+    }
+  }
+
+  claim terrain.leads_to(position.state, move, next)
+
+  prove every now: Model {
+    if terrain.shows(position.state, now) { now.can_crawl(move) }
+  } by {
+    target_agrees(terrain, position, now, move)
+  }
+}
+
+// The move eats nothing, and leaves both with a hold.
+spec fn Terrain.is_just_a_shift<n, m>(self, position: Position<n, m>, move: Move) -> Bool {
+  who = Int(move.who)
+  body = position.state.bodies[who]
+  target = body.head + @strides[Int(move.direction)]
+  not @leaves.is_set(target)
+    and not position.food.is_set(target)
+    and (@holds.is_set(target) or @has_hold_before(body, body.length - 1))
+    and (position.state.bodies[1 - who].length == 0 or position.cells[1 - who].meets(@holds))
+}
+
+proof fn shift_agrees<n, m>(
+  terrain: Terrain<n>,
+  position: Position<n, m>,
+  move: Move,
+  next: State<m>,
+) {
+  require terrain.is_drawn(position), terrain.is_free(position, move)
+  require terrain.is_just_a_shift(position, move)
+  require if position.state.bodies[Int(move.who)].is_tidy() {
+    terrain.has_crawled(next, position, move)
+  }
+
+  claim terrain.leads_to(position.state, move, next)
+
+  prove every now: Model {
+    if terrain.shows(position.state, now) { terrain.agrees(some(next), now.after(move)) }
+  } by {
+    target_agrees(terrain, position, now, move)
+    crawl_agrees(terrain, position, next, now, move)
+    nobody_falls(terrain, position, now, move)
+  }
+}
+
+proof fn nobody_falls<n, m>(terrain: Terrain<n>, position: Position<n, m>, now: Model, move: Move) {
+  require terrain.draws(position, now), now.can_crawl(move), terrain.is_just_a_shift(position, move)
+  claim now.crawled(move).is_at_rest()
+
+  (who, body, next) = (Int(move.who), now.body(move.who), now.crawled(move))
+  moved = next.body(move.who)
+  other = if who == 0 { now.b } else { now.a }
+  target_agrees(terrain, position, now, move)
+  prove every spot: Spot {
+    if now.is_inside(spot) and terrain.holds.is_set(number_of(spot, now.height)) {
+      next.is_hold(spot)
+    }
+  } by {
+    spot_fits(terrain, now, spot)
+    unfold is_lasting_hold(now, spot)
+  }
+
+  prove other.size == 0 or next.has_hold(other) by {
+    unfold covers(position.cells[1 - who], other, now.height)
+  }
+
+  cells_are_the_spots(position.state.bodies[who], body, terrain.strides, now.height)
+  prove moved[0] == body[0].step(move.direction)
+    and every i in 0..body.size - 1 { moved[i + 1] == body[i] }
+  prove next.has_hold(moved)
+}
