@@ -34,3 +34,16 @@ test "no move of the plain rules lowers it by more than 1, and a win needs no mo
     now = if moves.is_empty() { start } else { moves[rng.below(moves.size)].1 }
   }
 }
+
+test "the check refuses a table that's too high for a leaf, a step or a fall" {
+  terrain = Terrain.of<1>(scene_of("A . . B @"))
+  (column, is_safe) = each(
+    ([u16(1), 1, 1, 1, 0], true),
+    ([u16(1), 1, 1, 1, 1], false),
+    ([u16(2), 2, 2, 2, 0], false),
+    ([u16(2), 1, 1, 1, 0], false),
+  )
+  var by_cell = column.list()
+  by_cell.grow_to(64, 0)
+  expect Estimate { by_cell }.is_safe_on(terrain) == is_safe
+}

@@ -1,7 +1,7 @@
 // Lemmas for the proof that two-bit bodies crawl as the model does.
 part of terrain
 
-proof fn exit_is_open(now: Model, spot: Spot, direction: Direction, exits: u8) {
+pub proof fn exit_is_open(now: Model, spot: Spot, direction: Direction, exits: u8) {
   require exits == exits_at(now, spot)
   claim has_bit(exits, Int(direction)) == now.is_open(spot.step(direction))
 

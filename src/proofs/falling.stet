@@ -26,7 +26,7 @@ spec fn lies_under<n>(below: Bits<n>, spots: [Spot], height: Int) -> Bool {
     }
 }
 
-proof fn spot_fits<n>(terrain: Terrain<n>, now: Model, spot: Spot) {
+pub proof fn spot_fits<n>(terrain: Terrain<n>, now: Model, spot: Spot) {
   require terrain.fits(now)
   claim if now.is_inside(spot) { terrain.fits_at(now, spot) }
 
@@ -151,7 +151,7 @@ proof fn support_agrees<n, m>(
 }
 
 // A terrain doesn't depend on the bodies, or on what has been eaten.
-proof fn still_fits<n>(terrain: Terrain<n>, now: Model, next: Model) {
+pub proof fn still_fits<n>(terrain: Terrain<n>, now: Model, next: Model) {
   require terrain.fits(now), next.width == now.width, next.height == now.height
   require every spot: Spot {
     next.thing_at(spot) == now.thing_at(spot)
