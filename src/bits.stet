@@ -6,6 +6,10 @@ pub data Bits<n> { words: [u64; n] }
 
 // This is false for a place that's outside the words.
 pub spec fn bit_of(words: [u64], at: Int) -> Bool {
+  opaque
+
+  claim if result { 0 <= at < 64 * words.size }
+
   0 <= at < 64 * words.size and has_bit(words[at / 64], at % 64)
 }
 
@@ -29,6 +33,14 @@ pub inline fn Bits.empty<n>() -> Bits<n> {
   claim every at in 0..64 * n { not result.is_set(at) }
 
   Bits { words: [0; n] }
+}
+
+pub inline fn Bits.of_word<n>(word: u64) -> Bits<n> {
+  claim every at in 0..64 * n { result.is_set(at) == has_bit(word, at) }
+
+  var words = [u64(0); n]
+  words[0] = word
+  Bits { words }
 }
 
 // This has no store at a varying index, so the result can stay in a register.
@@ -199,5 +211,26 @@ proof fn words_overlap<n>(one: Bits<n>, other: Bits<n>) {
 
   claim every at in 0..64 * n {
     if one.is_set(at) and other.is_set(at) { one.words[at / 64] & other.words[at / 64] != 0 }
+  }
+}
+
+pub proof fn words_are_equal(one: u64, other: u64) {
+  require every k in 0..64 { has_bit(one, k) == has_bit(other, k) }
+  claim one == other
+
+  first = (one ^ other).trailing_zeros()
+  prove one == other or has_bit(one, first) != has_bit(other, first) by bits
+}
+
+pub proof fn bits_are_equal<n>(one: Bits<n>, other: Bits<n>) {
+  require every at in 0..64 * n { one.is_set(at) == other.is_set(at) }
+  claim one == other
+
+  prove every i in 0..n { one.words[i] == other.words[i] } by {
+    prove every k in 0..64 { has_bit(one.words[i], k) == has_bit(other.words[i], k) } by {
+      prove one.is_set(64 * i + k) == other.is_set(64 * i + k)
+    }
+
+    words_are_equal(one.words[i], other.words[i])
   }
 }
