@@ -1,5 +1,5 @@
 import random
-import ./samples { random_level, scene_of }
+import ./samples { Kind, random_level, scene_of }
 import ./scene { Scene }
 import ./terrain { State }
 
@@ -62,6 +62,12 @@ test "lanes agree with the terrain in crowded, tall, narrow and flat scenes" (se
     (32, 2, 3),
   ] {
     _ = check_walk(random_level(seed, width, height, longest), seed)
+  }
+}
+
+test "lanes agree with the terrain among several leaves and much food" (seed: u64) {
+  for kind in [Kind.several_leaves, :some_food, :unshadowed_food, :deep, :roomy] {
+    _ = check_walk(kind.level(seed), seed)
   }
 }
 

@@ -7,9 +7,22 @@ import ./scene { Caterpillar, Move, Scene, Side, Thing }
 // Reads a drawing whose rows are separated by spaces.
 pub fn scene_of(rows: Str) -> Scene { drawing.parse(rows.replace(" ", "\n")) }
 
+// What a random level has besides its scenery. With no leaf, a search has to count every state.
+pub data Mix {
+  leaves: Size = 1,
+  most_food: Size = 3,
+  food_in_20: Size = 2,  // How many cells in 20 have food, for as long as it lasts.
+}
+
 // Scatters things around two crooked caterpillars, which often start in the air or on each other.
-pub fn random_level(seed: u64, width: Side, height: Side, longest: Int) -> Scene {
-  require width * height >= 2 * longest + 1
+pub fn random_level(
+  seed: u64,
+  width: Side,
+  height: Side,
+  longest: Int,
+  mix: Mix = Mix {},
+) -> Scene {
+  require width * height >= 2 * longest + mix.leaves
 
   var rng = random.new(seed), free = List<Cell>()
   for column in 0..width {
@@ -19,21 +32,63 @@ pub fn random_level(seed: u64, width: Side, height: Side, longest: Int) -> Scene
   rng.shuffle(edit free)
   a = random_body(edit rng, edit free, longest)
   b = random_body(edit rng, edit free, longest)
-  var things = Map<Cell, Thing>(), food_left = 3
-  things[free[0]] = :leaf
-  for cell in free[1..] {
+  var things = Map<Cell, Thing>(), food_left = mix.most_food
+  for cell in free[..mix.leaves] { things[cell] = :leaf }
+  for cell in free[mix.leaves..] {
     roll = rng.below(20)
     if roll < 2 {
       things[cell] = :bark
     } else if roll < 4 or (cell.row == height - 1 and roll < 14) {
       things[cell] = :rock
-    } else if roll >= 18 and food_left > 0 {
+    } else if roll >= 20 - mix.food_in_20 and food_left > 0 {
       things[cell] = :food
       food_left -= 1
     }
   }
 
   Scene.new(width, height, things, a, b)
+}
+
+// The kinds of level that the fast code treats differently.
+pub table Kind | width: Side | height: Side | longest: Int | leaves: Size | most_food: Size
+    | food_in_20: Size {
+  several_leaves        | 9  | 6  | 4 | 3 | 3  | 2
+  some_food             | 6  | 5  | 2 | 2 | 8  | 5
+  unshadowed_food       | 4  | 8  | 1 | 1 | 11 | 8
+  much_food             | 7  | 6  | 3 | 2 | 20 | 9
+  no_leaf               | 4  | 4  | 2 | 0 | 5  | 6
+  no_leaf_and_much_food | 12 | 2  | 1 | 0 | 11 | 12
+  deep                  | 3  | 20 | 3 | 3 | 5  | 2
+  roomy                 | 12 | 8  | 3 | 4 | 5  | 1
+  wide                  | 40 | 4  | 4 | 8 | 6  | 1
+}
+
+pub fn Kind.level(self, seed: u64) -> Scene {
+  random_level(seed, @width, @height, @longest, Mix {
+    leaves: @leaves,
+    most_food: @most_food,
+    food_in_20: @food_in_20,
+  })
+}
+
+// The first levels of this kind in which nobody falls out at the start.
+pub fn Kind.levels(self, count: Size) -> List<Scene> {
+  var levels = List<Scene>(), seed: u64 = 0
+  while levels.size < count {
+    level = @level(seed)
+    seed += 1
+    _ = level.settled() catch _ { continue }
+    levels.push(level)
+  }
+
+  levels
+}
+
+// Those with the plain search's answers, leaving out the few that would take it too long.
+pub fn Kind.answered_levels(self, count: Size) -> List<(Scene, PlainAnswer)> {
+  answered = @levels(count).filter_map(level => (level, try plain_search_within(level, 10_000)))
+  expect 4 * answered.size >= 3 * count
+  answered
 }
 
 fn random_body(edit rng: random.Rng, edit free: List<Cell>, longest: Int) -> List<Cell> {
@@ -66,11 +121,16 @@ pub type PlainAnswer = fewest_moves(Int) | no_win_among(Int)
 
 // A plain search on the plain rules, which tells A from B until it counts the states.
 pub fn plain_search(level: Scene) -> PlainAnswer {
+  plain_search_within(level, Int.max_value()) else panic("there was no limit")
+}
+
+pub fn plain_search_within(level: Scene, max_states: Int) -> PlainAnswer? {
   start = level.settled() catch _ { return :no_win_among(0) }
   var seen = Set.of([summary(start)]), layer: List<Scene> = [start], moves = 1
   while not layer.is_empty() {
     var next_layer = List<Scene>()
     for now in layer {
+      if seen.size > max_states { return none }
       for (_, next) in plain_moves(now) {
         if next.is_won() { return :fewest_moves(moves) }
         if seen.has(summary(next)) { continue }

@@ -1,15 +1,20 @@
 import ./packing { Packing }
-import ./samples { plain_search, random_level, scene_of }
+import ./samples { Kind, PlainAnswer, plain_search, random_level, scene_of }
+import ./shadows { shadowed_food }
 
 fn check_against_plain(level: Scene) { check_findings(level, search(level, Limits {})) }
 
 fn check_findings(level: Scene, findings: Findings) {
+  expect answer_of(level, findings) == plain_search(level)
+}
+
+fn answer_of(level: Scene, findings: Findings) -> PlainAnswer {
   match findings.outcome {
     :solved(moves) => {
       expect level.is_solved_by(moves)
-      expect plain_search(level) == :fewest_moves(moves.size)
+      :fewest_moves(moves.size)
     }
-    :unsolvable => expect plain_search(level) == :no_win_among(findings.states)
+    :unsolvable => :no_win_among(findings.states)
     :gave_up => panic("there was no limit")
   }
 }
@@ -24,6 +29,22 @@ test "it agrees with a plain search" {
   set_time_limit(120s)
   (width, height, longest) = each((5, 4, 3), (7, 5, 4))
   check_against_plain(random_level(u64(each(0..150)), width, height, longest))
+}
+
+test "it agrees with a plain search on each kind of level, at any pace" {
+  set_time_limit(120s)
+  for (level, answer) in each(Kind.all).answered_levels(80) {
+    for pace in [Pace {}, Pace { largest_batch: 1 }, Pace { states_before_sweep: 0 }] {
+      expect answer_of(level, search(level, Limits {}, pace)) == answer
+    }
+  }
+}
+
+test "the kinds of level reach the code that they're named for" {
+  expect Kind.unshadowed_food.levels(80)
+      .count(level => level.food_count() > shadowed_food and Packing.of(level).words == 1)
+    >= 40
+  expect Kind.much_food.levels(80).count(level => Packing.of(level).words == 2) >= 40
 }
 
 test "it agrees with a plain search where one has to climb on the other" {

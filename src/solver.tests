@@ -1,5 +1,5 @@
 import ./drawing
-import ./samples { plain_search, random_level, scene_of }
+import ./samples { Kind, plain_search, plain_search_within, random_level, scene_of }
 
 // Takes a piece away as a designer would, by changing the drawing.
 fn redrawn_without(level: Scene, cell: Cell) -> Scene {
@@ -47,6 +47,40 @@ test "the verdicts are right and in order, whether none, some or all of the sear
   }, small)
 
   expect told == pieces(level)
+}
+
+// Returns the verdicts that a plain search could check, each with the level's own number of moves.
+fn checked_verdicts(level: Scene) -> List<(Verdict, Int)> {
+  var checked = List<(Verdict, Int)>()
+  some(:fewest_moves(shortest)) = plain_search_within(level, 2000) else return checked
+  judge_each(level, solve(level, Limits {}), 100_000, (piece, verdict) => {
+    redrawn = redrawn_without(level, piece.cell)
+    answer = plain_search_within(redrawn, 10_000) else return
+    match answer {
+      :fewest_moves(fewest) => expect verdict is :unnecessary(moves)
+        and moves.size == fewest
+        and redrawn.is_solved_by(moves)
+      :no_win_among(_) => expect verdict == :needed
+    }
+
+    checked.push((verdict, shortest))
+  })
+
+  checked
+}
+
+test "the verdicts agree with a plain search on larger levels, with several leaves and much food" {
+  set_time_limit(120s)
+  verdicts = each(Kind.all.filter(kind => kind.leaves > 0))
+    .levels(40)
+    .flat_map(level => checked_verdicts(level))
+  expect verdicts.any(((verdict, _)) => verdict is :needed)
+  expect verdicts.any(
+    ((verdict, shortest)) => verdict is :unnecessary(moves) and moves.size < shortest
+  )
+  expect verdicts.any(
+    ((verdict, shortest)) => verdict is :unnecessary(moves) and moves.size > shortest
+  )
 }
 
 test "a shortcut is found even though the level's own solution still works" {

@@ -1,4 +1,4 @@
-import ./samples { plain_search, random_level, scene_of }
+import ./samples { Kind, PlainAnswer, plain_search, random_level, scene_of }
 
 fn finished(level: Scene) -> Sweep {
   var sweep = Sweep.of(level) else panic("the level is small")
@@ -6,9 +6,10 @@ fn finished(level: Scene) -> Sweep {
   sweep
 }
 
-fn check_against_plain(level: Scene) {
-  sweep = finished(level)
-  match plain_search(level) {
+fn check_against_plain(level: Scene) { check_answer(finished(level), plain_search(level)) }
+
+fn check_answer(sweep: Sweep, answer: PlainAnswer) {
+  match answer {
     :fewest_moves(_) => expect sweep.progress == :can_win
     :no_win_among(states) => expect (sweep.progress, sweep.states) == (:cannot_win, states)
   }
@@ -18,6 +19,21 @@ test "it agrees with a plain search" {
   set_time_limit(120s)
   (width, height, longest) = each((5, 4, 3), (7, 5, 4), (1, 12, 3), (12, 1, 3), (12, 2, 3))
   check_against_plain(random_level(u64(each(0..100)), width, height, longest))
+}
+
+// A body that has eaten much has too many poses for a test, so the budget leaves some unfinished.
+test "it agrees with a plain search on each kind of level that it finishes" {
+  set_time_limit(120s)
+  var checked = 0
+  for (level, answer) in each(Kind.all).answered_levels(60) {
+    var sweep = Sweep.of(level) else panic("the level is small")
+    sweep.advance(100_000_000)
+    if sweep.progress is :unfinished { continue }
+    check_answer(sweep, answer)
+    checked += 1
+  }
+
+  expect checked >= 30
 }
 
 // The leaf is walled off, so that every state is counted.
