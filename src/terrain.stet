@@ -417,31 +417,26 @@ inline fn Terrain.after_from<n, m>(
     if @draws(before, now) and now.can_crawl(move) { @agrees(result, now.after(move)) }
   }
 
-  var position = @crawled(before, move, tail)
+  var position = copy before
+  @crawl(edit position, move, tail)
   if @settle(edit position) { position.state } else { none }
 }
 
-inline fn Terrain.crawled<n, m>(
-  self,
-  before: Position<n, m>,
-  move: Move,
-  tail: CellNumber,
-) -> Position<n, m> {
-  proved require @is_tail(tail, before.state.bodies[Int(move.who)])
+inline fn Terrain.crawl<n, m>(self, edit position: Position<n, m>, move: Move, tail: CellNumber) {
+  proved require @is_tail(tail, position.state.bodies[Int(move.who)])
   claim every now: Model {
-    if @draws(before, now) and now.can_crawl(move) { @draws(result, now.crawled(move)) }
+    if @draws(old position, now) and now.can_crawl(move) { @draws(position, now.crawled(move)) }
   } by {
-    redrawing_agrees(self, before, result, now, move)
+    redrawing_agrees(self, old position, position, now, move)
   }
 
   who = Int(move.who)
-  body = before.state.bodies[who]
+  body = position.state.bodies[who]
   target = body.head + @strides[Int(move.direction)]
-  var position = copy before
   if @leaves.has(target) {
     position.state.bodies[who] = Body.home<m>()
     position.cells[who] = Bits.empty<n>()
-  } else if before.food.has(target) {
+  } else if position.food.has(target) {
     position.state.bodies[who] = body.grown(move.direction, @strides)
     position.state.uneaten.remove(@food_index(target))
     position.cells[who].add(target)
@@ -451,8 +446,6 @@ inline fn Terrain.crawled<n, m>(
     position.cells[who].add(target)
     position.cells[who].remove(tail)
   }
-
-  position
 }
 
 // Drops whoever isn't held up, a row at a time. Returns false if someone falls out of the scene.
