@@ -20,8 +20,7 @@ done
 STET_CORES=1 "$PROGRAM" "$levels/crossing.txt" | diff - crossing.out
 
 # This body is too long for the sweep, so the search has to store each state.
-printf '%s\n' '......#@' '......##' '..>>B...' 'v<<<<<..' 'v.......' '>>>>>>A.' '########' > coiled
-"$PROGRAM" --max-states 25000000 coiled > out || [ $? = 3 ]
+"$PROGRAM" --max-states 25000000 "$levels/coiled.txt" > out || [ $? = 3 ]
 grep -q '^Undecided: gave up after 25,0..,... states' out
 
 repeat() { printf "%$2s" '' | tr ' ' "$1"; }
