@@ -1,0 +1,72 @@
+#!/usr/bin/env python3
+# Runs the built program, $PROGRAM, on generated levels that are too large for the plain search.
+#
+# Each is run again beside a walled-off store of food, which changes no move. With that much food
+# the program can't use the lanes, the survey or the sweep, so the terrain makes every move, and
+# those are proved. The two runs have to give the same verdicts, or count the same states.
+import os
+import random
+import re
+import subprocess
+import sys
+
+WIDTH, HEIGHT = 13, 8
+STORE = "#" + "*" * 9  # This is added to each row. The sweep takes at most 64 pieces of food.
+STATES_BEFORE_SWEEP = 200_000
+SOLVED, UNSOLVABLE, GAVE_UP = 0, 1, 3
+
+
+def draw_level(seed):
+    rng = random.Random(seed)
+
+    def below(n):
+        return int(rng.random() * n)  # Only `random` is the same in every version of Python.
+
+    rows = [["."] * WIDTH for _ in range(HEIGHT - 1)]
+    rows.append(["." if 6 < column and below(4) == 0 else "#" for column in range(WIDTH)])
+    for symbol, count in [("#", 5), ("%", 2 + below(4)), ("*", 1 + below(5)), ("@", 2)]:
+        for _ in range(count):
+            rows[below(2 if symbol == "@" else HEIGHT - 2)][below(WIDTH)] = symbol
+    rows[-2][:6] = [">A.>>B", "A...B<", ">>AB<<"][below(3)]
+    return ["".join(row) for row in rows]
+
+
+def run(rows):
+    done = subprocess.run(
+        [os.environ["PROGRAM"], "--max-states", "1500000"],
+        input="\n".join(rows),
+        stdout=subprocess.PIPE,
+        text=True,
+    )
+    return done.returncode, done.stdout
+
+
+# Leaves out what depends on how ties are broken, and the store's own pieces.
+def findings(exit_code, output):
+    if exit_code != SOLVED:
+        return exit_code, output
+    pieces = re.findall(r"^  (\w+ at row \d+, column (\d+) .*)", output, re.MULTILINE)
+    return output.split(" (")[0], [line for line, column in pieces if int(column) <= WIDTH]
+
+
+# Returns the first run's exit code and output.
+def compare(rows):
+    exit_code, output = run(rows)
+    if exit_code != GAVE_UP:
+        fast = findings(exit_code, output)
+        slow = findings(*run([row + STORE for row in rows]))
+        if exit_code not in (SOLVED, UNSOLVABLE) or fast != slow:
+            sys.exit("\n".join([*rows, f"gave {fast}", f"but beside the store it gave {slow}"]))
+    return exit_code, output
+
+
+solved = sum(compare(draw_level(seed))[0] == SOLVED for seed in range(40))
+
+swept = 0
+for seed in range(24):
+    exit_code, output = compare([row.replace("@", "#") + "#@" for row in draw_level(seed)])
+    swept += exit_code == UNSOLVABLE and int(re.sub(r"\D", "", output)) > STATES_BEFORE_SWEEP
+
+print(f"{solved} levels were solved, and {swept} with no solution were large enough for the sweep")
+if solved < 30 or swept < 5:
+    sys.exit("too few levels were compared")
