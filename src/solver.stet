@@ -40,6 +40,10 @@ pub type Verdict = unnecessary(List<Move>) | needed | undecided
 
 // Lists all the scenery and food, in reading order.
 pub fn pieces(level: Scene) -> List<Piece> {
+  claim every piece: Piece {
+    result.has(piece) == (piece.thing is not :leaf and level.things.get(piece.cell) == piece.thing)
+  }
+
   level.things
     .filter_map((cell, thing) => if thing is :leaf { none } else { Piece { cell, thing } })
     .sorted_by(piece => (piece.cell.row, piece.cell.column))
@@ -54,6 +58,11 @@ pub fn judge_each<E>(
   tell: fn(Piece, Verdict) fails E,
   small: Int = small_search,
 ) {
+  // A piece is never told with another's solution.
+  claim before announce(piece, verdict, _) {
+    if verdict is :unnecessary(moves) { level.without(piece.cell).is_solved_by(moves) }
+  }
+
   Findings { outcome, states, frontier } = take solved
   :solved(solution) = outcome else panic("only a level with a solution is judged")
   survey = if take frontier is some(searched) { Survey.of(level, searched) } else { none }
@@ -75,9 +84,14 @@ pub fn judge_each<E>(
       }
 
       if verdict is :unnecessary(moves) { known.push_unique(moves) }
-      tell(piece, verdict)
+      announce(piece, verdict, tell)
     }
   }
+}
+
+// A claim can't name the calls of a parameter, so `judge_each` makes them all through this.
+fn announce<E>(piece: Piece, verdict: Verdict, tell: fn(Piece, Verdict) fails E) {
+  tell(piece, verdict)
 }
 
 // `known` has moves that may well work without the piece. The first is a shortest solution with it.
