@@ -110,3 +110,15 @@ test "it agrees with a plain search when a key takes two words" {
   expect levels.size >= 20
   for level in levels { check_against_plain(level) }
 }
+
+test "a sweep that stops at a phase that's too large says nothing about the level" {
+  level = scene_of("{">".repeat(13)}A.B....@ {"#".repeat(21)}")
+  check_findings(level, search(level, Limits {}, Pace { states_before_sweep: 0 }))
+}
+
+// The only moves are off the ledges, and then both have to climb back up.
+test "it goes on past costs that have no states" {
+  level = scene_of("A.@. #..% B..% #..% {"...% ".repeat(each(1, 8, 20))}####")
+  expect fewest_moves(level) is not none
+  check_against_plain(level)
+}

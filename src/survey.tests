@@ -1,4 +1,5 @@
-import ./samples { random_level, scene_of }
+import random
+import ./samples { Kind, plain_moves, random_level, scene_of }
 import ./search { Limits, Origin }
 
 // What a search for a shortcut found, and how many states it took with and without the survey.
@@ -57,4 +58,25 @@ test "there's no survey of states that take two words" {
   level = scene_of("{row} {"#".repeat(row.size)}")
   frontier = search.search(level, Limits {}).frontier else panic("it has a solution")
   expect Survey.of(level, frontier) is none
+}
+
+test "a state touches each piece that someone would fall without, whatever has been eaten" (
+  seed: u64,
+) {
+  level = each(Kind.several_leaves, :some_food, :unshadowed_food).level(seed)
+  layout = Layout.of(level)
+  start = level.settled() catch _ { return }
+  var rng = random.new(seed), now = start
+  for _ in 0..20 {
+    state = layout.terrain.state_of<1>(now) else panic("it's at rest")
+    var touched = List<Int>()
+    for body in state.bodies { layout.each_touched(body, cell => touched.push(cell)) }
+    for piece, thing in now.things {
+      if thing is :food | :leaf or touched.has(layout.terrain.number_of(piece)) { continue }
+      expect now.without(piece).settled() == now.without(piece)
+    }
+
+    moves = plain_moves(now)
+    now = if moves.is_empty() { start } else { moves[rng.below(moves.size)].1 }
+  }
 }

@@ -67,3 +67,10 @@ test "a phase whose size overflows is too large" {
   bodies = "{"v ".repeat(12)}A {"v ".repeat(12)}B "
   expect finished(scene_of("{bodies}{"% . . ".repeat(1356)}@")).progress == :too_large
 }
+
+test "it drops a base whose food is eaten from under it, in any strip" {
+  set_time_limit(120s)
+  level = scene_of("......#@ ..>>>>A# .....*.# ....B..# ##..####")
+  check_against_plain(level)
+  expect finished(level).poses_for(5).strip_count() > 1
+}
