@@ -36,6 +36,13 @@ pub inline fn Packing.pack<m>(self, state: State<m>, edit key: [u64]) {
       or @spells(key, State { ..state, bodies: [state.bodies[1], state.bodies[0]] })
   }
 
+  // The hash set would take a key that starts with 0 for an empty slot.
+  claim if @has_room_for(state.bodies[0])
+      and @has_room_for(state.bodies[1])
+      and not state.is_won() {
+    key.size > 0 and key[0] != 0
+  }
+
   [a, b] = state.bodies
   first = Int((a.length << 16 | a.head) < (b.length << 16 | b.head))
   for edit word in key { word = 0 }
@@ -43,6 +50,7 @@ pub inline fn Packing.pack<m>(self, state: State<m>, edit key: [u64]) {
   second_at = @put_body(edit key, 0, state.bodies[first])
   food_at = @put_body(edit key, second_at, state.bodies[1 - first])
   put_bits(edit key, food_at, state.uneaten)
+  proof if key.size == 0 or key[0] == 0 { empty_field_is_zero(self, key, state.bodies[first]) }
 }
 
 // Returns where the body ends.

@@ -28,3 +28,12 @@ proof fn key_spells_one_state<m>(packing: Packing, key: [u64], one: State<m>, ot
   key_spells_one_body(packing, key, packing.size_of(one.bodies[0]), one.bodies[1], other.bodies[1])
   bits_are_equal(one.uneaten, other.uneaten)
 }
+
+proof fn empty_field_is_zero<m>(packing: Packing, key: [u64], body: Body<m>) {
+  require key.size == 0 or key[0] == 0
+  claim if packing.spells_body(key, 0, body) { body.length == 0 }
+
+  prove every k in 0..64 { not bit_of(key, k) }
+
+  if packing.spells_body(key, 0, body) { words_are_equal(u64(body.length), 0) }
+}
