@@ -217,9 +217,6 @@ proof fn words_overlap<n>(one: Bits<n>, other: Bits<n>) {
 pub proof fn words_are_equal(one: u64, other: u64) {
   require every k in 0..64 { has_bit(one, k) == has_bit(other, k) }
   claim one == other
-
-  first = (one ^ other).trailing_zeros()
-  prove one == other or has_bit(one, first) != has_bit(other, first) by bits
 }
 
 pub proof fn bits_are_equal<n>(one: Bits<n>, other: Bits<n>) {

@@ -77,15 +77,11 @@ simd fn KeySet.add_words(edit self, keys: [u64], edit added: List<u64>) {
     }
   } by {
     one_word_is_listed(keys, key)
-    one_word_is_listed(@table, key)
-    one_word_is_listed(old @table, key)
-    one_word_is_listed(added[old added.size..], key)
   }
 
   var new = [u64(0); 64]
   for key in keys.first_items(prefetch_distance) { @prefetch([key]) }
   for first in 0..keys.size by new.size {
-    invariant added.size >= old added.size
     invariant all_come_from(keys[..min(first, keys.size)], old @table, added[old added.size..])
     invariant all_come_from(@table, old @table, added[old added.size..])
 
@@ -97,7 +93,6 @@ simd fn KeySet.add_words(edit self, keys: [u64], edit added: List<u64>) {
     edit table = @table[..]
     var count = 0
     for at in first..end {
-      invariant 0 <= count <= at - first
       invariant all_come_from(keys[first..at], before, new[..count])
       invariant all_come_from(table, before, new[..count])
 
@@ -145,8 +140,6 @@ simd fn KeySet.grow_words(edit self) {
   slot_bits = @slot_bits
   edit table = @table[..]
   for key in smaller {
-    invariant all_come_from(table, smaller, [])
-
     if key != 0 { _ = add_word(edit table, slot_bits, key) }
   }
 }
@@ -207,7 +200,6 @@ inline fn KeySet.add_long_keys(edit self, words: Size, keys: [u64], edit added: 
   }
 
   prove added[old added.size..] == fresh and done * words >= keys.size
-  prove every i in done..keys.size { (i + 1) * words > keys.size }
 }
 
 // Returns whether the key is new.
@@ -220,25 +212,13 @@ inline fn KeySet.add(edit self, key: [u64]) -> Bool {
 
   var slot = home_slot(key, @slot_bits)
   loop {
-    invariant @table == old @table
-
     edit held = @table[slot * key.size..(slot + 1) * key.size]
     if held[0] == 0 {
       for i, word in key { held[i] = word }
-      prove every known: List<u64> {
-        if known.size == key.size and @has(known) { (old self).has(known) or known == key }
-      } by {
-        storing_lists_no_other(@table, old @table, slot, key, known)
-      }
-
       return true
     }
 
-    if held[0] == key[0] and held[1..] == key[1..] {
-      proof key_is_listed(old @table, slot, key)
-      return false
-    }
-
+    if held[0] == key[0] and held[1..] == key[1..] { return false }
     slot = (slot + 1) & ((1 << @slot_bits) - 1)
   }
 }
@@ -252,9 +232,6 @@ fn KeySet.grow(edit self) {
   smaller = @double()
   for at in 0..smaller.size by @key_words {
     invariant at == slot * @key_words and slot >= 0
-    invariant every key: List<u64> {
-      if is_key(key, @key_words) and @has(key) { lists(smaller, key) }
-    }
 
     if smaller[at] != 0 {
       _ = @add(smaller[at..at + @key_words])

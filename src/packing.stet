@@ -117,7 +117,6 @@ inline fn Packing.unpack_word<m>(self, key: [u64]) -> State<m> {
   claim @spells(key, result)
 
   var rest = key[0]
-  prove spells_word(key, 0, 64, rest)
   first = @take_body<m>(edit rest, proof_only((key, 0)))
   second = @take_body<m>(edit rest, proof_only((key, @size_of(first))))
   State { bodies: [first, second], uneaten: Bits.of_word<m>(rest) }
@@ -169,7 +168,6 @@ inline fn put_word(edit key: [u64], at: Size, word: u64) {
 
   low = word <<% (at & 63)
   high = word >> 1 >> (63 - (at & 63))
-  prove every k in 0..64 { has_bit(low, k) == has_bit(word, k - at % 64) }
   prove every k in 0..64 { has_bit(high, k) == has_bit(word, k + 64 - at % 64) }
   if low != 0 { key[at >> 6] |= low }
   if high != 0 { key[(at >> 6) + 1] |= high }

@@ -50,17 +50,7 @@ pub fn Terrain.of<n>(level: Scene) -> Terrain<n> {
   for column in 0..level.width {
     invariant terrain.is_built_up_to(level.model(), column * level.height)
 
-    for row in 0..level.height {
-      invariant terrain.is_built_up_to(level.model(), column * level.height + row)
-
-      terrain.add_cell(level, Cell { column, row })
-    }
-  }
-
-  prove every spot: Spot {
-    if level.model().is_inside(spot) { number_of(spot, level.height) < level.width * level.height }
-  } by {
-    body.number_is_in_range(spot, level.width, level.height)
+    for row in 0..level.height { terrain.add_cell(level, Cell { column, row }) }
   }
 
   terrain
@@ -354,6 +344,8 @@ inline fn Terrain.tail_of<n, m>(self, body: Body<m>) -> (CellNumber, Bool) {
   body.each_cell(@strides, (done, cell) => {
     invariant tail == body.cell(done - 1, @strides) and done <= 32 * m
     invariant if holds > 0 { @has_hold_before(body, done) }
+
+    // Any hold that isn't the latest cell's is an earlier one's.
     invariant if holds > Int(@holds.is_set(tail)) { @has_hold_before(body, done - 1) }
 
     tail = cell
@@ -503,6 +495,7 @@ inline fn Terrain.drop<n, m>(self, edit position: Position<n, m>) -> Drop {
       @tests_agree(before, now, 0, below[0]) and @tests_agree(before, now, 1, below[1])
     }
   } by {
+    // The same reasoning covers each body.
     support_agrees(self, before, now, 0, below[0])
     support_agrees(self, before, now, 1, below[1])
   }

@@ -9,13 +9,6 @@ pub proof fn step_adds_stride(spot: Spot, direction: Direction, strides: Strides
 pub proof fn cells_are_the_spots<m>(body: Body<m>, spots: [Spot], strides: Strides, height: Int) {
   require body.shows(spots, height), are_strides_for(strides, height)
   claim every i in 0..spots.size { body.cell(i, strides) == number_of(spots[i], height) }
-
-  prove every i in 1..spots.size {
-    number_of(spots[i - 1], height)
-      == number_of(spots[i], height) + strides[body.turns.pair_at(i - 1)]
-  } by {
-    step_adds_stride(spots[i], body.turn(i - 1), strides, height)
-  }
 }
 
 pub proof fn follower_shows<m>(
@@ -29,15 +22,6 @@ pub proof fn follower_shows<m>(
   require was.shows(spots, height), are_strides_for(strides, height)
   require was.length > 0, 0 < now.length <= was.length + 1, now.follows(was, direction, strides)
   claim now.shows([spots[0].step(direction)] + spots[..now.length - 1], height)
-
-  step_adds_stride(spots[0], direction, strides, height)
-}
-
-pub proof fn numbers_are_in_order(one: Spot, other: Spot, height: Int) {
-  require 0 <= one.row < height, 0 <= other.row, one.column < other.column
-  claim number_of(one, height) < number_of(other, height)
-
-  prove (one.column + 1) * height <= other.column * height
 }
 
 pub proof fn numbers_are_unique(one: Spot, other: Spot, height: Int) {
@@ -46,22 +30,10 @@ pub proof fn numbers_are_unique(one: Spot, other: Spot, height: Int) {
   require 0 <= one.row < height, 0 <= other.row < height
 
   claim (number_of(one, height) == number_of(other, height)) == (one == other)
-
-  if one.column < other.column { numbers_are_in_order(one, other, height) }
-  if other.column < one.column { numbers_are_in_order(other, one, height) }
-}
-
-pub proof fn number_is_in_range(spot: Spot, width: Int, height: Int) {
-  require 0 <= spot.column < width, 0 <= spot.row < height
-  claim 0 <= number_of(spot, height) < width * height
-
-  numbers_are_in_order(spot, Spot { column: width, row: 0 }, height)
 }
 
 pub proof fn lowered_shows<m>(now: Body<m>, was: Body<m>, spots: [Spot], height: Int) {
   require was.shows(spots, height), was.length > 0
   require now.head == was.head + 1, now.length == was.length, identical(now.turns, was.turns)
   claim now.shows(model.lowered(spots), height)
-
-  prove number_of(spots[0].step(:down), height) == number_of(spots[0], height) + 1
 }

@@ -4,9 +4,6 @@ part of terrain
 pub proof fn exit_is_open(now: Model, spot: Spot, direction: Direction, exits: u8) {
   require exits == exits_at(now, spot)
   claim has_bit(exits, Int(direction)) == now.is_open(spot.step(direction))
-
-  unfold exits_at(now, spot)
-  cases direction
 }
 
 // What the bitboards say about the cell that a head would go to.
@@ -31,21 +28,8 @@ proof fn target_agrees<n, m>(
   }
 
   head = now.body(move.who)[0]
-  next = head.step(move.direction)
   step_adds_stride(head, move.direction, terrain.strides, now.height)
-  spot_fits(terrain, now, head)
-  spot_fits(terrain, now, next)
   exit_is_open(now, head, move.direction, terrain.exits[body.head])
-  food_is_drawn(terrain, position.food, position.state.uneaten, now, next)
-  if now.is_inside(next) {
-    prove position.cells[0].is_set(target) == now.a.has(next) by {
-      unfold covers(position.cells[0], now.a, now.height)
-    }
-
-    prove position.cells[1].is_set(target) == now.b.has(next) by {
-      unfold covers(position.cells[1], now.b, now.height)
-    }
-  }
 }
 
 proof fn meal_agrees<n, m>(
@@ -64,9 +48,6 @@ proof fn meal_agrees<n, m>(
 
   require terrain.has_lost(after, before, number_of(eaten, now.height))
   claim terrain.shows_food(after, next)
-
-  unfold terrain.fits(now)
-  unfold terrain.shows_food(before, now)
 }
 
 // Just the bit of the food in this cell has been cleared.
@@ -120,7 +101,6 @@ proof fn crawl_agrees<n, m>(
     meal_agrees(terrain, before.state.uneaten, after.uneaten, now, next, target)
   }
 
-  prove terrain.shows_food(after.uneaten, next)
   if now.thing_at(target) != :leaf {
     follower_shows(
       after.bodies[who],
@@ -131,8 +111,6 @@ proof fn crawl_agrees<n, m>(
       now.height,
     )
   }
-
-  cases move.who
 }
 
 // The cell ahead is added, and the tail's is removed unless the body has grown.
@@ -154,10 +132,6 @@ proof fn follower_is_covered<n>(
   }
 
   claim covers(after, [target] + body[..kept], now.height)
-
-  moved = [target] + body[..kept]
-  unfold covers(before, body, now.height)
-  prove moved[0] == target and every i in 0..kept { moved[i + 1] == body[i] }
 }
 
 // What a crawl does to the bitboards.
@@ -217,8 +191,6 @@ proof fn redrawing_agrees<n, m>(
       follower_is_covered(after.cells[who], before.cells[who], now, body, target, body.size - 1)
     }
   }
-
-  cases move.who
 }
 
 // The position's bitboards are those of its state.

@@ -20,10 +20,7 @@ proof fn step_is_covered<n>(
 
   cell = number_of(head, now.height)
   spot_fits(terrain, now, head)
-  spot_fits(terrain, now, next)
-  step_adds_stride(head, direction, terrain.strides, now.height)
   exit_is_open(now, head, direction, terrain.exits[cell])
-  prove estimate.suits_at(terrain, cell) and estimate.suits_at(terrain, number_of(next, now.height))
 }
 
 proof fn falling_gains_nothing<n>(estimate: Estimate, terrain: Terrain<n>, now: Model) {

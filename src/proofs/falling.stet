@@ -29,25 +29,6 @@ spec fn lies_under<n>(below: Bits<n>, spots: [Spot], height: Int) -> Bool {
 pub proof fn spot_fits<n>(terrain: Terrain<n>, now: Model, spot: Spot) {
   require terrain.fits(now)
   claim if now.is_inside(spot) { terrain.fits_at(now, spot) }
-
-  unfold terrain.fits(now)
-}
-
-proof fn food_is_drawn<n, m>(
-  terrain: Terrain<n>,
-  food: Bits<n>,
-  uneaten: Bits<m>,
-  now: Model,
-  spot: Spot,
-) {
-  require terrain.fits(now), terrain.shows_food(uneaten, now), terrain.draws_food(food, uneaten)
-  claim if now.is_inside(spot) {
-    food.is_set(number_of(spot, now.height)) == (now.thing_at(spot) == :food)
-  }
-
-  spot_fits(terrain, now, spot)
-  unfold terrain.shows_food(uneaten, now)
-  unfold terrain.draws_food(food, uneaten)
 }
 
 proof fn shift_goes_under<n>(
@@ -70,12 +51,7 @@ proof fn shift_goes_under<n>(
       and (spot.row == now.height - 1 or under < 64 * n)
   } by {
     spot_fits(terrain, now, spot)
-    spot_fits(terrain, now, spot.step(:down))
-    step_adds_stride(spot, :down, terrain.strides, now.height)
   }
-
-  unfold covers(cells, spots, now.height)
-  unfold terrain.is_below(below, cells)
 }
 
 proof fn holds_agree<n, m>(
@@ -96,23 +72,15 @@ proof fn holds_agree<n, m>(
       == (terrain.holds.is_set(number_of(spot, now.height))
         or (spot.row < now.height - 1
           and position.food.is_set(number_of(spot.step(:down), now.height))))
-  } by {
-    spot_fits(terrain, now, spot)
-    food_is_drawn(terrain, position.food, position.state.uneaten, now, spot.step(:down))
-    unfold is_lasting_hold(now, spot)
   }
 
   unfold covers(cells, spots, now.height)
-  unfold lies_under(below, spots, now.height)
 }
 
 proof fn lying_agrees<n>(now: Model, upper: [Spot], below: Bits<n>, lower: [Spot], cells: Bits<n>) {
   require now.encloses(upper), now.encloses(lower)
   require lies_under(below, upper, now.height), covers(cells, lower, now.height)
   claim model.lies_on(upper, lower) == below.meets(cells)
-
-  unfold covers(cells, lower, now.height)
-  unfold lies_under(below, upper, now.height)
 }
 
 // What each test in `Terrain.drop` says about one body.
@@ -159,14 +127,6 @@ pub proof fn still_fits<n>(terrain: Terrain<n>, now: Model, next: Model) {
   }
 
   claim terrain.fits(next)
-
-  prove every spot: Spot {
-    if next.is_inside(spot) { terrain.fits_at(next, spot) }
-  } by {
-    spot_fits(terrain, now, spot)
-    prove is_lasting_hold(next, spot) == is_lasting_hold(now, spot)
-    prove exits_at(next, spot) == exits_at(now, spot)
-  }
 }
 
 spec fn has_sunk<n, m>(
@@ -220,7 +180,6 @@ proof fn drop_agrees<n, m>(
 
   model.dropping_is_sound(now)
   still_fits(terrain, now, now.dropped())
-  prove terrain.shows_food(after.state.uneaten, now.dropped())
   if not now.is_held(now.a, now.b) {
     body.lowered_shows(after.state.bodies[0], before.state.bodies[0], now.a, now.height)
   }

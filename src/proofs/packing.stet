@@ -16,7 +16,6 @@ proof fn key_spells_one_body<m>(
   claim one == other
 
   words_are_equal(u64(one.length), u64(other.length))
-  words_are_equal(u64(one.head), u64(other.head))
   bits_are_equal(one.turns, other.turns)
 }
 
@@ -32,8 +31,4 @@ proof fn key_spells_one_state<m>(packing: Packing, key: [u64], one: State<m>, ot
 proof fn empty_field_is_zero<m>(packing: Packing, key: [u64], body: Body<m>) {
   require key.size == 0 or key[0] == 0
   claim if packing.spells_body(key, 0, body) { body.length == 0 }
-
-  prove every k in 0..64 { not bit_of(key, k) }
-
-  if packing.spells_body(key, 0, body) { words_are_equal(u64(body.length), 0) }
 }
