@@ -13,6 +13,9 @@ The spec is a brief, so these were decided here. Each is the owner's to overrule
   No. Both depend on how the search works, so they can change when it's tuned, and so can what fits
   within `--max-states`. The number of moves, the verdicts and the count for a level with no solution
   can't.
+- **Should `--max-states` also count the states that are waiting?** No, only those that were searched, so
+  a level with N states is always decided within N. That makes it a loose limit on memory: with 20 pieces
+  of food, 20 million states take about 2 GB, which is taken to fit an ordinary computer.
 - **What is a two-bit turn?** The way that the body goes at that segment: up, down, left or right, and
   not an angle from the segment before.
 - **How large may a scene be?** The spec gives no limit, but a bitboard has a fixed size. The largest

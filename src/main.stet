@@ -18,7 +18,7 @@ data Options {
   level: cli.FileOrDash?,   // the drawing, which is read from standard input if no file is named
   frames: Bool,             // draw the scene after each move
   solve_only: Bool,         // don't look for unnecessary scenery and food
-  max_states: StateLimit?,  // give up on a search once it holds more than N states
+  max_states: StateLimit?,  // give up on a search once it has searched more than N states
 }
 
 Options is cli.Cli { level as "LEVEL", max_states as "--max-states N" }

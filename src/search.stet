@@ -25,7 +25,7 @@ pub data Findings { outcome: Outcome, states: Int, frontier: Frontier? = none }
 pub data Origin { survey: read Survey, piece: Cell }
 
 pub data Limits {
-  max_states: Int? = none,  // The search gives up if it holds more than this, and has no solution.
+  max_states: Int? = none,  // The search gives up if it expands more than this, with no solution.
   max_stored: Int? = none,  // The same, but the states that the sweep counts are left out.
   max_moves: Int? = none,   // A solution that's longer than this doesn't count.
 }
