@@ -143,17 +143,34 @@ pub inline fn Bits.shifted<n>(self, places: Int) -> Bits<n> {
 
 // Visits the places of the bits that are set, from the lowest.
 pub inline fn Bits.each_set<n>(self, visit: fn(Int)) {
-  for i in 0..n {
-    var rest = @words[i]
-    while rest != 0 {
-      invariant every k in 0..64 {
-        has_bit(rest, k) == (has_bit(@words[i], k) and k >= rest.trailing_zeros())
-      }
+  for word in 0..n { @each_set_in(word, visit) }
+}
 
-      visit(64 * i + rest.trailing_zeros())
-      rest &= rest - 1
+pub inline fn Bits.each_set_in<n>(self, word: Size, visit: fn(Int)) {
+  var rest = @words[word]
+  prove every at in 64 * word..64 * word + rest.trailing_zeros() { not @is_set(at) }
+  while rest != 0 {
+    invariant every at in 64 * word + rest.trailing_zeros()..64 * word + 64 {
+      @is_set(at) == has_bit(rest, at - 64 * word)
     }
+
+    place = 64 * word + rest.trailing_zeros()
+    visit(place)
+    rest = without_lowest(rest)
+
+    // No bit that's set is skipped.
+    prove @is_set(place)
+      and every at in place + 1..64 * word + rest.trailing_zeros() { not @is_set(at) }
   }
+}
+
+inline fn without_lowest(word: u64) -> u64 {
+  require word != 0
+  claim has_bit(word, word.trailing_zeros()) and result.trailing_zeros() > word.trailing_zeros()
+  claim every k in word.trailing_zeros() + 1..64 { has_bit(word, k) == has_bit(result, k) }
+  claim every k in word.trailing_zeros() + 1..result.trailing_zeros() { not has_bit(word, k) }
+
+  word & (word - 1)
 }
 
 // Swaps bit j of row i with bit i of row j, in a square of bits.

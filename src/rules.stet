@@ -110,6 +110,10 @@ pub fn Scene.settled(take self) -> Scene {
     }
 
     (@a, @b) = (a, b)
+
+    // Whatever a body could fall into would have held it up.
+    prove every cell in @a { not @things.has(cell) and not @b.has(cell) }
+    prove every cell in @b { not @things.has(cell) }
     prove identical(@model(), next)
   }
 }
@@ -117,6 +121,8 @@ pub fn Scene.settled(take self) -> Scene {
 // Standing on the other caterpillar only counts if that one is anchored.
 fn Scene.is_held(self, body: [Cell], other: [Cell]) -> Bool {
   claim result == @model().is_held(spots(body), spots(other))
+  claim result
+    == (body.size == 0 or has_hold(self, body) or (lies_on(body, other) and has_hold(self, other)))
 
   body.is_empty()
     or @is_anchored(body)
@@ -126,6 +132,7 @@ fn Scene.is_held(self, body: [Cell], other: [Cell]) -> Bool {
 // A body is stiff, so one segment that stands on something or grips bark holds up all of it.
 fn Scene.is_anchored(self, body: [Cell]) -> Bool {
   claim result == @model().has_hold(spots(body))
+  claim result == has_hold(self, body)
 
   body.any(cell => @things.has(cell.step(:down)) or @grips(cell))
 }
@@ -154,6 +161,8 @@ spec fn is_at_rest(scene: Scene) -> Bool {
 }
 
 spec fn has_hold(scene: Scene, body: [Cell]) -> Bool {
+  opaque
+
   any cell in body {
     any place, thing in scene.things {
       is_just_above(cell, place) or (thing is :bark and share_a_side(cell, place))

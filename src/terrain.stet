@@ -228,17 +228,15 @@ inline fn Terrain.food_cells<n, m>(self, uneaten: Bits<m>) -> Bits<n> {
   claim @draws_food(result, uneaten)
 
   var cells = Bits.empty<n>()
-  uneaten.each_set(next => {
-    invariant every i in 0..min(next, @food.size) {
-      if uneaten.is_set(i) { cells.is_set(@food[i]) }
-    }
+  for word in 0..m {
+    invariant @draws_food_before(cells, uneaten, 64 * word)
 
-    invariant every at in 0..64 * n {
-      if cells.is_set(at) { @has_food(uneaten, at) }
-    }
+    uneaten.each_set_in(word, next => {
+      invariant @draws_food_before(cells, uneaten, next)
 
-    cells.add(@food[next])
-  })
+      cells.add(@food[next])
+    })
+  }
 
   cells
 }

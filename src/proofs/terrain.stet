@@ -1,4 +1,4 @@
-// Lemmas for the proof that a terrain fits its level.
+// Invariants of the loops that build bitboards.
 part of terrain
 
 // Just the cells with lower numbers than `next` have been added.
@@ -14,5 +14,15 @@ spec fn Terrain.is_built_up_to<n>(self, level: Model, next: Int) -> Bool {
     })
     and every spot: Spot {
       if level.is_inside(spot) and number_of(spot, @height) < next { @fits_at(level, spot) }
+    }
+}
+
+// The bitboard has only uneaten food, and has each such piece that comes before `next`.
+spec fn Terrain.draws_food_before<n, m>(self, cells: Bits<n>, uneaten: Bits<m>, next: Int) -> Bool {
+  (every i in 0..@food.size {
+    if i < next and uneaten.is_set(i) { cells.is_set(@food[i]) }
+  })
+    and every at in 0..64 * n {
+      if cells.is_set(at) { @has_food(uneaten, at) }
     }
 }
