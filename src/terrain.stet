@@ -341,6 +341,8 @@ inline fn Terrain.tail_of<n, m>(self, body: Body<m>) -> (CellNumber, Bool) {
   var tail = body.head, holds = 0
   body.each_cell(@strides, (done, cell) => {
     invariant tail == body.cell(done - 1, @strides) and done <= 32 * m
+
+    // Only real holds are counted.
     invariant if holds > 0 { @has_hold_before(body, done) }
 
     // Any hold that isn't the latest cell's is an earlier one's.
@@ -452,7 +454,6 @@ inline fn Terrain.settle<n, m>(self, edit position: Position<n, m>) -> Bool {
 
   spec var rows = 0
   loop {
-    invariant rows >= 0
     invariant every start: Model {
       if @draws(old position, start) {
         @draws(position, falling(start, rows))

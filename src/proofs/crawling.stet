@@ -176,10 +176,7 @@ proof fn redrawing_agrees<n, m>(
   target = body[0].step(move.direction)
   target_agrees(terrain, before, now, move)
   crawl_agrees(terrain, before, after.state, now, move)
-  prove terrain.draws_food(after.food, after.state.uneaten) by {
-    unfold terrain.fits(now)
-    unfold terrain.draws_food(before.food, before.state.uneaten)
-  }
+  prove terrain.draws_food(after.food, after.state.uneaten)
 
   prove covers(after.cells[who], now.crawled(move).body(move.who), now.height) by {
     cells_are_the_spots(before.state.bodies[who], body, terrain.strides, now.height)
