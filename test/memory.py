@@ -15,6 +15,8 @@ CASES = [
     ("larder", ["--max-states", "20000000"], 3, "Undecided: gave up after 20,0", 2300),
     # The sweep counts the states without storing them.
     ("out_of_reach", [], 1, "No solution (96,545,724 states searched)", 250),
+    # The sweep would find far more states than the limit allows.
+    ("forest", ["--max-states", "1000000"], 3, "Undecided: gave up after 1,0", 110),
     # Many pieces are judged side by side.
     ("detour", [], 0, "The shortest solution takes 67 moves", 350),
 ]

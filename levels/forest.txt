@@ -1,0 +1,65 @@
+; The leaf is walled off in the largest scene, where one phase of the sweep takes over a gigabyte.
+..............................................................#@
+..............................................................##
+................................................................
+...%....%....%....%....%....%....%....%....%....%....%....%....%
+................................................................
+................................................................
+................................................................
+................................................................
+...%....%....%....%....%....%....%....%....%....%....%....%....%
+................................................................
+................................................................
+................................................................
+................................................................
+...%....%....%....%....%....%....%....%....%....%....%....%....%
+................................................................
+................................................................
+................................................................
+................................................................
+...%....%....%....%....%....%....%....%....%....%....%....%....%
+................................................................
+................................................................
+................................................................
+................................................................
+...%....%....%....%....%....%....%....%....%....%....%....%....%
+................................................................
+................................................................
+................................................................
+................................................................
+...%....%....%....%....%....%....%....%....%....%....%....%....%
+................................................................
+................................................................
+................................................................
+................................................................
+...%....%....%....%....%....%....%....%....%....%....%....%....%
+................................................................
+................................................................
+................................................................
+................................................................
+...%....%....%....%....%....%....%....%....%....%....%....%....%
+................................................................
+................................................................
+................................................................
+................................................................
+...%....%....%....%....%....%....%....%....%....%....%....%....%
+................................................................
+................................................................
+................................................................
+................................................................
+...%....%....%....%....%....%....%....%....%....%....%....%....%
+................................................................
+................................................................
+................................................................
+................................................................
+...%....%....%....%....%....%....%....%....%....%....%....%....%
+................................................................
+................................................................
+................................................................
+................................................................
+...%....%....%....%....%....%....%....%....%....%....%....%....%
+................................................................
+................................................................
+................................................................
+>>>>>>A.B.......................................................
+################################################################
