@@ -1,7 +1,9 @@
 #!/usr/bin/env python3
-# Checks the peak resident memory of the built program, $PROGRAM, on tens of millions of states.
+# Checks the peak resident memory of the built program, $PROGRAM, on tens of millions of states, and
+# that --max-states limits it on levels of every size.
 import os
 import pathlib
+import random
 import subprocess
 import sys
 
@@ -21,18 +23,61 @@ CASES = [
     ("detour", [], 0, "The shortest solution takes 67 moves", 350),
 ]
 
-for name, options, exit_code, headline, limit in CASES:
+# README.md allows about 125 bytes for each state of one or two words.
+MAX_STATES, BYTES_PER_STATE = 2_000_000, 140
+
+
+# Returns the exit code, the output and the peak in MB.
+def measure(drawing, options):
     child = subprocess.Popen(
-        [os.environ["PROGRAM"], *options, LEVELS / f"{name}.txt"],
+        [os.environ["PROGRAM"], *options],
         env={**os.environ, "STET_CORES": "4"},  # More cores would hold more searches at once.
+        stdin=subprocess.PIPE,
         stdout=subprocess.PIPE,
         text=True,
     )
+    with child.stdin:
+        child.stdin.write(drawing)
     output = child.stdout.read()
     _, status, usage = os.wait4(child.pid, 0)
     peak = usage.ru_maxrss >> (20 if sys.platform == "darwin" else 10)
+    return os.waitstatus_to_exitcode(status), output, peak
+
+
+# The leaf is walled off, and a state takes at most two words.
+def draw_level(seed):
+    rng = random.Random(seed)
+
+    def below(n):
+        return int(rng.random() * n)  # Only `random` is the same in every version of Python.
+
+    width, height = [(18, 12), (32, 20), (48, 30), (64, 64)][seed % 4]
+    rows = [["."] * width for _ in range(height - 1)] + [["#"] * width]
+    for symbol, count in [("%", width * height // (8 + below(40))), ("*", below(13))]:
+        for _ in range(count):
+            rows[below(height - 1)][below(width)] = symbol
+    rows[0][-2:], rows[1][-2:] = "#@", "##"
+    bodies = ">" * (3 + below(6)) + "A." + ">" * below(5) + "B"
+    rows[-2][: len(bodies)] = bodies
+    return "\n".join("".join(row) for row in rows)
+
+
+for name, options, expected_code, headline, limit in CASES:
+    exit_code, output, peak = measure((LEVELS / f"{name}.txt").read_text(), options)
     print(f"{name}: {peak} MB")
-    if os.waitstatus_to_exitcode(status) != exit_code or not output.startswith(headline):
-        sys.exit(f"{name} ended with wait status {status}, and printed:\n{output}")
+    if exit_code != expected_code or not output.startswith(headline):
+        sys.exit(f"{name} exited with {exit_code}, and printed:\n{output}")
     if peak > limit:
         sys.exit(f"{name} took {peak} MB, and may take only {limit}")
+
+gave_up = 0
+limit = MAX_STATES * BYTES_PER_STATE >> 20
+for seed in range(24):
+    exit_code, output, peak = measure(draw_level(seed), ["--max-states", str(MAX_STATES)])
+    print(f"level {seed}: {peak} MB")
+    if (exit_code, output.split(" ")[0]) not in [(1, "No"), (3, "Undecided:")] or peak > limit:
+        sys.exit(f"{draw_level(seed)}\nexited with {exit_code}, and took {peak} MB of {limit}")
+    gave_up += exit_code == 3
+
+if gave_up < 18:
+    sys.exit(f"only {gave_up} levels reached the limit")
