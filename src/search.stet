@@ -83,7 +83,7 @@ fn search_sized<n, m>(
 
     if limits.is_exceeded_by(states) { return Findings { outcome: :gave_up, states } }
 
-    if swept_without_a_win(edit sweep, pace.sweep_budget(states), limits) is some(all) {
+    if swept_without_a_win(edit sweep, pace.sweep_time(states), limits) is some(all) {
       return Findings { outcome: :unsolvable, states: all }
     }
 
@@ -122,16 +122,22 @@ fn Limits.is_exceeded_by(self, stored: Int) -> Bool {
 
 fn is_over(states: Int, limit: Int?) -> Bool { limit is some(most) and states > most }
 
-fn Pace.sweep_budget(self, states: Int) -> Int {
-  @sweep_share * sweep_budget_per_state * max(states - @states_before_sweep, 0)
+// How long the sweep may have taken by now, in states that the search could have expanded instead.
+fn Pace.sweep_time(self, states: Int) -> Int {
+  @sweep_share * max(states - @states_before_sweep, 0)
 }
 
 // Gives the sweep its turn. If it finishes and finds no win, returns how many states there are.
 // The sweep is dropped once it can't do that.
-fn swept_without_a_win(edit sweep: Sweep?, budget: Int, limits: Limits) -> Int? {
+fn swept_without_a_win(edit sweep: Sweep?, time: Int, limits: Limits) -> Int? {
   edit running = sweep else return none
-  running.advance(budget)
-  if is_over(running.states, limits.max_states) or running.progress is :can_win | :too_large {
+
+  // It can't stop inside a phase, so it's given no longer than the search needs to reach the limit.
+  running.advance(sweep_budget_per_state * min(time, limits.max_states else time))
+  is_out_of_time = running.progress is :unfinished and is_over(time, limits.max_states)
+  if is_out_of_time
+      or is_over(running.states, limits.max_states)
+      or running.progress is :can_win | :too_large {
     sweep = none
     return none
   }

@@ -70,6 +70,18 @@ test "the sweep counts the same states as the search does alone, and keeps to th
     == :gave_up
 }
 
+// The tunnel has few states for the size of its tables, so the search would count them sooner.
+test "the sweep is dropped if it needs more time than the limit is worth, or finds more states" {
+  level = scene_of(">A..>B.#@ #########")
+  ample = 1 << 40
+  var starved = Sweep.of(level), sweep = Sweep.of(level)
+  all = swept_without_a_win(edit sweep, ample, Limits {}) else panic("the leaf is walled off")
+  expect swept_without_a_win(edit starved, ample, Limits { max_states: all }) is none
+  expect swept_without_a_win(edit sweep, ample, Limits { max_states: all }) == all
+  expect swept_without_a_win(edit sweep, ample, Limits { max_states: all - 1 }) is none
+  expect starved is none and sweep is none
+}
+
 test "a level is unsolvable if someone falls out at the start" {
   expect search(scene_of("AB@ .##"), Limits {}) == Findings { outcome: :unsolvable, states: 0 }
 }

@@ -31,9 +31,9 @@ def draw_level(seed):
     return ["".join(row) for row in rows]
 
 
-def run(rows):
+def run(rows, options=("--max-states", "1500000")):
     done = subprocess.run(
-        [os.environ["PROGRAM"], "--max-states", "1500000"],
+        [os.environ["PROGRAM"], *options],
         input="\n".join(rows),
         stdout=subprocess.PIPE,
         text=True,
@@ -57,6 +57,10 @@ def compare(rows):
         slow = findings(*run([row + STORE for row in rows]))
         if exit_code not in (SOLVED, UNSOLVABLE) or fast != slow:
             sys.exit("\n".join([*rows, f"gave {fast}", f"but beside the store it gave {slow}"]))
+
+    # The limit can stop the sweep before it has counted the states.
+    if exit_code == UNSOLVABLE and run(rows, options=()) != (exit_code, output):
+        sys.exit("\n".join([*rows, "gave another answer with no limit"]))
     return exit_code, output
 
 
