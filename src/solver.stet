@@ -13,6 +13,9 @@ const pieces_at_once = 24
 // A piece can take many times the states that its level did, so that has to leave room to spare.
 const room_to_spare = 16
 
+// Each piece plays back the known solutions, so their number mustn't grow with the pieces.
+const max_known = 24
+
 // Most pieces can be spared, and then the sweep's time is wasted.
 const piece_pace = Pace { states_before_sweep: 40_000, sweep_share: 1 }
 
@@ -102,6 +105,8 @@ fn judge(
   survey: Survey?,
   limits: Limits,
 ) -> Verdict {
+  proved require 1 <= known.size <= max_known
+
   // Something is called unnecessary only if the level was solved again without it.
   claim if result is :unnecessary(moves) { level.without(piece.cell).is_solved_by(moves) }
 
