@@ -71,6 +71,8 @@ pub fn judge_each<E>(
   survey = if take frontier is some(searched) { Survey.of(level, searched) } else { none }
   var known: List<List<Move>> = [solution]
   for group in pieces(level).chunks(pieces_at_once) {
+    invariant 1 <= known.size <= max_known
+
     first_verdicts: List<Verdict> = if states > small / room_to_spare {
       List.filled(group.size, :undecided)
     } else {
@@ -81,15 +83,25 @@ pub fn judge_each<E>(
     }
 
     for i, piece in group {
+      invariant 1 <= known.size <= max_known
+
       var verdict = first_verdicts[i]
       if verdict is :undecided {
         verdict = judge(level, piece, known, survey, Limits { max_states })
       }
 
-      if verdict is :unnecessary(moves) { known.push_unique(moves) }
+      if verdict is :unnecessary(moves) { remember(edit known, moves) }
       announce(piece, verdict, tell)
     }
   }
+}
+
+// Keeps the first solution, which is the level's own, and the latest of the others.
+fn remember(edit known: List<List<Move>>, take moves: List<Move>) {
+  claim if 1 <= old known.size <= max_known { 1 <= known.size <= max_known }
+
+  known.push_unique(moves)
+  if known.size > max_known { known.remove(1) }
 }
 
 // A claim can't name the calls of a parameter, so `judge_each` makes them all through this.

@@ -105,3 +105,11 @@ test "a known solution that can't be beaten decides a piece without a search" {
   level = scene_of(">A....@B ########")
   expect judge_alone(level, pieces(level)[0], 1) is :unnecessary(moves) and moves.size == 6
 }
+
+test "the level's own solution is never forgotten, and the oldest of the others is" {
+  solutions =
+    List.filled_by(max_known + 2, size => List.filled(size, Move { who: :a, direction: :up }))
+  var known = List<List<Move>>()
+  for moves in solutions { remember(edit known, moves) }
+  expect known == solutions[..1] + solutions[3..]
+}
