@@ -6,6 +6,7 @@ import pathlib
 import random
 import subprocess
 import sys
+import tempfile
 
 LEVELS = pathlib.Path(__file__).parent.parent / "levels"
 
@@ -69,6 +70,15 @@ for name, options, expected_code, headline, limit in CASES:
         sys.exit(f"{name} exited with {exit_code}, and printed:\n{output}")
     if peak > limit:
         sys.exit(f"{name} took {peak} MB, and may take only {limit}")
+
+# A large file that was named by mistake is refused without being read to its end.
+with tempfile.NamedTemporaryFile("w") as mistake:
+    for _ in range(1000):
+        mistake.write(".\n" * 25_000)
+    mistake.flush()
+    exit_code, _, peak = measure("", [mistake.name])
+if exit_code != 2 or peak > 40:
+    sys.exit(f"a file of 50 MB exited with {exit_code}, and took {peak} MB")
 
 gave_up = 0
 limit = MAX_STATES * BYTES_PER_STATE >> 20
