@@ -10,6 +10,9 @@ import ./scene { Scene }
 import ./search { Findings, Limits }
 import ./solver { Piece, Verdict }
 
+// This leaves the largest scene 256 bytes a cell, for comments and indents.
+const max_level_bytes = 1 << 20
+
 type StateLimit = Int where it >= 1, "has to be at least 1"
 
 // Finds the shortest solution to a level of the caterpillar puzzle, and what the level doesn't
@@ -48,7 +51,7 @@ fn main() -> u8 {
 
 fn read_level(file: cli.FileOrDash?) -> Text {
   reader = io.reader_or_stdin(file?.path())
-  reader.read_all().utf8_lossy()
+  reader.read_all(max_level_bytes).utf8_lossy()
 }
 
 fn complain(message: Str) -> u8 {

@@ -26,6 +26,16 @@ test "a level that can't be read exits with 2" with scenarios {
   })
 }
 
+test "a level may take a megabyte with its comments, and no more" with scenarios {
+  rows = "A\nB\n@\n" + ".\n".repeat(4093)
+  largest = rows + ";".repeat(1_048_576 - rows.size)
+  with_level(largest + ";", () => {
+    expect run_command("", input: largest).stdout.starts_with("The shortest solution takes 2 moves")
+    expect run_command("level")
+      == CommandResult { exit_code: 2, stderr: "caterpillars: \"level\": it's too large\n" }
+  })
+}
+
 test "--frames draws the scene after each move, starting from where they land" with scenarios {
   with_level("A..\n.@B\n###\n", () => {
     expect run_command("--frames --solve-only level").stdout.ends_with("""
