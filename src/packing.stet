@@ -6,7 +6,7 @@ part proofs/packing
 
 import ./bits { Bits, bit_of, bits_are_equal, words_are_equal }
 import ./body { Body }
-import ./scene { Scene }
+import ./scene { Caterpillar, Scene }
 import ./terrain { State }
 
 type FieldWidth = Int where 0 <= it <= 16
@@ -18,7 +18,12 @@ pub type Packing {
 }
 
 pub fn Packing.of(level: Scene) -> Packing {
-  claim level.longest_possible_body() < 1 << result.length_bits
+  // Either body could eat all the food. This doesn't use the helper that sizes the field.
+  claim every who: Caterpillar {
+    level.model().body(who).size + level.things.count((_, thing) => thing is :food)
+      < 1 << result.length_bits
+  }
+
   claim level.width * level.height <= 1 << result.cell_bits
 
   length_bits = level.longest_possible_body().bit_width()
