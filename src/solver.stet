@@ -122,6 +122,24 @@ fn judge(
   // Something is called unnecessary only if the level was solved again without it.
   claim if result is :unnecessary(moves) { level.without(piece.cell).is_solved_by(moves) }
 
+  // It's called needed only if a search without it, for any number of moves, ran to its end.
+  claim if result is :needed {
+    any solve(searched, asked, _, _) returned found {
+      identical(searched, level.without(piece.cell))
+        and asked.max_moves is none
+        and found.outcome is :unsolvable
+    }
+  }
+
+  // A search without it either found these moves, or looked for any fewer and found none.
+  claim if result is :unnecessary(moves) and not is_buried(level, piece) {
+    any solve(searched, asked, _, _) returned found {
+      identical(searched, level.without(piece.cell))
+        and (found.outcome == :solved(moves)
+          or (found.outcome is :unsolvable and asked.max_moves == moves.size - 1))
+    }
+  }
+
   rest = level.without(piece.cell)
   if is_buried(level, piece) and rest.is_solved_by(known[0]) { return :unnecessary(known[0]) }
 
