@@ -66,13 +66,23 @@ pub fn judge_each<E>(
     if verdict is :unnecessary(moves) { level.without(piece.cell).is_solved_by(moves) }
   }
 
+  // No scenery or food is left out.
+  claim every piece: Piece {
+    if succeeds and piece.thing is not :leaf and level.things.get(piece.cell) == piece.thing {
+      announce(piece) called
+    }
+  }
+
   Findings { outcome, states, frontier } = take solved
   :solved(solution) = outcome else panic("only a level with a solution is judged")
   survey = if take frontier is some(searched) { Survey.of(level, searched) } else { none }
   var known: List<List<Move>> = [solution]
-  for group in pieces(level).chunks(pieces_at_once) {
+  all = pieces(level)
+  for first in 0..all.size by pieces_at_once {
     invariant 1 <= known.size <= max_known
+    invariant every told in 0..min(first, all.size) { announce(all[told]) called }
 
+    group = all[first..min(first + pieces_at_once, all.size)]
     first_verdicts: List<Verdict> = if states > small / room_to_spare {
       List.filled(group.size, :undecided)
     } else {
@@ -84,6 +94,7 @@ pub fn judge_each<E>(
 
     for i, piece in group {
       invariant 1 <= known.size <= max_known
+      invariant every told in 0..first + i { announce(all[told]) called }
 
       var verdict = first_verdicts[i]
       if verdict is :undecided {
