@@ -15,7 +15,15 @@ The spec is a brief, so these were decided here. Each is the owner's to overrule
   can't.
 - **Should `--max-states` also count the states that are waiting?** No, only those that were searched, so
   a level with N states is always decided within N. That makes it a loose limit on memory: with 20 pieces
-  of food, 20 million states take about 2 GB, which is taken to fit an ordinary computer.
+  of food, 20 million states take about 2 GB and 50 million about 6 GB, and with 60 pieces 20 million
+  take 3.5 GB. Those are taken to fit an ordinary computer.
+- **Should `--max-states` be shared by the pieces that are judged side by side?** No, each search has
+  its own, so a full check takes more memory on more cores. Sharing it would make the check slower.
+- **Is a piece unnecessary if a known solution works without it, but the search for a shorter one gives
+  up?** It's called undecided, since the report couldn't give the new number of moves. The alternative is
+  a fourth verdict, "unnecessary, but it may block a shortcut".
+- **Should a level be refused at once if a caterpillar is walled off from every leaf?** No, its states are
+  still counted, as for any level with no solution. With much food, that can run out of memory.
 - **What is a two-bit turn?** The way that the body goes at that segment: up, down, left or right, and
   not an angle from the segment before.
 - **How large may a scene be?** The spec gives no limit, but a bitboard has a fixed size. The largest

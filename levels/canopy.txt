@@ -1,4 +1,4 @@
-; The shortest solution is found after some 23 million states.
+; A breadth-first search needs some 23 million states to find the shortest solution.
 ................
 ................
 ..............@.

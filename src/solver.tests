@@ -101,6 +101,14 @@ test "a search that gives up calls a piece neither needed nor unnecessary" {
   expect judge_alone(level, pieces(level)[0], 1) == :undecided
 }
 
+test "a piece is undecided if the search for a shortcut gives up, though a known solution works" {
+  level = scene_of("%%%%%% ...... >>A%.@ #####B ######")
+  bark = Piece { cell: Cell { column: 3, row: 2 }, thing: :bark }
+  expect solve(level, Limits {}).outcome is :solved(around)
+    and level.without(bark.cell).is_solved_by(around)
+  expect judge_alone(level, bark, 1) == :undecided
+}
+
 test "a known solution that can't be beaten decides a piece without a search" {
   level = scene_of(">A....@B ########")
   expect judge_alone(level, pieces(level)[0], 1) is :unnecessary(moves) and moves.size == 6

@@ -13,8 +13,9 @@ import ./poses { Poses, strip_size }
 import ./scene { Scene }
 import ./side { Meals }
 
-// A phase's size is roughly the pairs of poses that it has room for, and it takes up to about a bit
-// of memory for each. Phases are explored together only while they're small.
+// A phase's size is roughly the pairs of poses that it has room for. It takes up to about a bit of
+// memory for each, or several in the largest scenes, where each strip has a table of all the cells.
+// Phases are explored together only while they're small.
 const max_size = 1 << 34
 const max_size_together = 1 << 32
 
