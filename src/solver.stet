@@ -80,7 +80,6 @@ pub fn judge_each<E>(
   all = pieces(level)
   for first in 0..all.size by pieces_at_once {
     invariant 1 <= known.size <= max_known
-    invariant every told in 0..min(first, all.size) { announce(all[told]) called }
 
     group = all[first..min(first + pieces_at_once, all.size)]
     first_verdicts: List<Verdict> = if states > small / room_to_spare {
@@ -93,7 +92,6 @@ pub fn judge_each<E>(
     }
 
     for i, piece in group {
-      invariant 1 <= known.size <= max_known
       invariant every told in 0..first + i { announce(all[told]) called }
 
       var verdict = first_verdicts[i]

@@ -340,6 +340,7 @@ inline fn Terrain.tail_of<n, m>(self, body: Body<m>) -> (CellNumber, Bool) {
 
   var tail = body.head, holds = 0
   body.each_cell(@strides, (done, cell) => {
+    // The tail so far is the latest cell.
     invariant tail == body.cell(done - 1, @strides) and done <= 32 * m
 
     // Only real holds are counted.
