@@ -1,5 +1,24 @@
-; The leaf is walled off, and A is too long for the sweep, so each state is stored. Use --max-states.
-......#@
+; The leaf is too far up the chimney, and A is too long for the sweep, so each state is stored.
+@#######
+.#######
+.#######
+.#######
+.#######
+.#######
+.#######
+.#######
+.#######
+.#######
+.#######
+.#######
+.#######
+.#######
+.#######
+.#######
+.#######
+.#######
+.#######
+......##
 ......##
 ..>>B...
 v<<<<<..

@@ -1,35 +1,20 @@
-; The leaf is walled off in the largest scene, where one phase of the sweep takes over a gigabyte.
-..............................................................#@
-..............................................................##
-................................................................
-...%....%....%....%....%....%....%....%....%....%....%....%....%
+; The leaf is out of reach in the largest scene, where one phase of the sweep takes over a gigabyte.
+...............................................................@
 ................................................................
 ................................................................
-................................................................
-................................................................
-...%....%....%....%....%....%....%....%....%....%....%....%....%
+...%....%....%....%....%....%....%....%....%....%....%..........
 ................................................................
 ................................................................
 ................................................................
 ................................................................
-...%....%....%....%....%....%....%....%....%....%....%....%....%
+...%....%....%....%....%....%....%....%....%....%....%....%.....
 ................................................................
 ................................................................
 ................................................................
 ................................................................
 ...%....%....%....%....%....%....%....%....%....%....%....%....%
 ................................................................
-................................................................
-................................................................
-................................................................
-...%....%....%....%....%....%....%....%....%....%....%....%....%
-................................................................
-................................................................
-................................................................
-................................................................
-...%....%....%....%....%....%....%....%....%....%....%....%....%
-................................................................
-................................................................
+...............%................................................
 ................................................................
 ................................................................
 ...%....%....%....%....%....%....%....%....%....%....%....%....%
@@ -44,7 +29,22 @@
 ................................................................
 ...%....%....%....%....%....%....%....%....%....%....%....%....%
 ................................................................
+..............................%.................................
 ................................................................
+................................................................
+...%....%....%....%....%....%....%....%....%....%....%....%....%
+................................................................
+................................................................
+................................................................
+................................................................
+...%....%....%....%....%....%....%....%....%....%....%....%....%
+................................................................
+................................................................
+................................................................
+................................................................
+...%....%....%....%....%....%....%....%....%....%....%....%....%
+................................................................
+.............................................%..................
 ................................................................
 ................................................................
 ...%....%....%....%....%....%....%....%....%....%....%....%....%

@@ -1,6 +1,38 @@
-; The leaf is walled off, and there's too much food to finish a search. Use --max-states.
-..............#@
-..............##
+; The leaf is out of reach, and there's too much food to finish a search.
+...............@
+................
+................
+................
+................
+................
+................
+................
+................
+................
+................
+................
+................
+................
+................
+................
+................
+................
+................
+................
+................
+................
+................
+................
+................
+................
+................
+................
+................
+................
+................
+................
+................
+................
 ................
 ..*..*..*..*..*.
 .*..*..*..*..*..

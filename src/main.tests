@@ -60,7 +60,7 @@ test "--frames draws the scene after each move, starting from where they land" w
 }
 
 test "a level with no solution exits with 1" with scenarios {
-  with_level("AB#@\n####\n", () => {
+  with_level("AB.@\n##..\n", () => {
     expect run_command("level")
       == CommandResult { exit_code: 1, stdout: "No solution (1 state searched).\n" }
     expect run_command("", input: "AB@\n.##\n") == CommandResult {

@@ -31,7 +31,13 @@ def draw_level(seed):
     return ["".join(row) for row in rows]
 
 
-def run(rows, options=("--max-states", "1500000")):
+# Moves the leaf to the far end of a row under the floor, where no body is long enough to keep a hold.
+def with_leaf_out_of_reach(rows):
+    shaft = [".."] * (HEIGHT - 1) + ["#."]
+    return [row.replace("@", "#") + end for row, end in zip(rows, shaft)] + ["@" + "." * (WIDTH + 1)]
+
+
+def run(rows, options=("--max-states", "2500000")):
     done = subprocess.run(
         [os.environ["PROGRAM"], *options],
         input="\n".join(rows),
@@ -68,7 +74,7 @@ solved = sum(compare(draw_level(seed))[0] == SOLVED for seed in range(40))
 
 swept = 0
 for seed in range(24):
-    exit_code, output = compare([row.replace("@", "#") + "#@" for row in draw_level(seed)])
+    exit_code, output = compare(with_leaf_out_of_reach(draw_level(seed)))
     swept += exit_code == UNSOLVABLE and int(re.sub(r"\D", "", output)) > STATES_BEFORE_SWEEP
 
 print(f"{solved} levels were solved, and {swept} with no solution were large enough for the sweep")

@@ -13,9 +13,9 @@ LEVELS = pathlib.Path(__file__).parent.parent / "levels"
 # Each limit is in MB, and is a little over what was measured, which is in README.md.
 CASES = [
     # The search stores each state in one word.
-    ("coiled", ["--max-states", "25000000"], 3, "Undecided: gave up after 25,0", 850),
+    ("coiled", ["--max-states", "25000000"], 3, "Undecided: gave up after 25,0", 800),
     # It stores each in two, and several more are waiting for each that it has searched.
-    ("larder", ["--max-states", "20000000"], 3, "Undecided: gave up after 20,0", 2300),
+    ("larder", ["--max-states", "20000000"], 3, "Undecided: gave up after 20,0", 2000),
     # The sweep counts the states without storing them.
     ("out_of_reach", [], 1, "No solution (96,545,724 states searched)", 250),
     # The sweep would find far more states than the limit allows.
@@ -45,7 +45,7 @@ def measure(drawing, options):
     return os.waitstatus_to_exitcode(status), output, peak
 
 
-# The leaf is walled off, and a state takes at most two words.
+# The leaf is under the floor, too far from the one hole in it. A state takes at most two words.
 def draw_level(seed):
     rng = random.Random(seed)
 
@@ -53,14 +53,19 @@ def draw_level(seed):
         return int(rng.random() * n)  # Only `random` is the same in every version of Python.
 
     width, height = [(18, 12), (32, 20), (48, 30), (64, 64)][seed % 4]
-    rows = [["."] * width for _ in range(height - 1)] + [["#"] * width]
+    rows = [["."] * width for _ in range(height - 2)]
     for symbol, count in [("%", width * height // (8 + below(40))), ("*", below(13))]:
         for _ in range(count):
-            rows[below(height - 1)][below(width)] = symbol
-    rows[0][-2:], rows[1][-2:] = "#@", "##"
+            rows[below(height - 2)][below(width)] = symbol
     bodies = ">" * (3 + below(6)) + "A." + ">" * below(5) + "B"
-    rows[-2][: len(bodies)] = bodies
+    rows[-1][: len(bodies)], rows[-1][-3:] = bodies, "..."
+    rows += ["#" * (width - 1) + ".", "@" + "." * (width - 1)]
     return "\n".join("".join(row) for row in rows)
+
+
+def was_searched_in_vain(exit_code, output):
+    headlines = {1: "No solution (", 3: "Undecided: gave up after "}
+    return exit_code in headlines and output.startswith(headlines[exit_code])
 
 
 for name, options, expected_code, headline, limit in CASES:
@@ -85,7 +90,7 @@ limit = MAX_STATES * BYTES_PER_STATE >> 20
 for seed in range(24):
     exit_code, output, peak = measure(draw_level(seed), ["--max-states", str(MAX_STATES)])
     print(f"level {seed}: {peak} MB")
-    if (exit_code, output.split(" ")[0]) not in [(1, "No"), (3, "Undecided:")] or peak > limit:
+    if not was_searched_in_vain(exit_code, output) or peak > limit:
         sys.exit(f"{draw_level(seed)}\nexited with {exit_code}, and took {peak} MB of {limit}")
     gave_up += exit_code == 3
 
