@@ -70,6 +70,39 @@ test "a level with no solution exits with 1" with scenarios {
   })
 }
 
+fn unsolvable(line: Str) -> CommandResult { CommandResult { exit_code: 1, stdout: "{line}\n" } }
+
+test "a caterpillar that's walled off is named without a search, whatever the options"
+    with scenarios {
+  options = each("", "--solve-only", "--max-states 1 --frames")
+  with_level("@..#....\n....%...\n>A...#B<\n###.##.#\n", () => {
+    expect run_command("{options} level")
+      == unsolvable("No solution: B is walled off from every leaf.")
+    expect run_command(options, input: "AB#@\n####\n")
+      == unsolvable("No solution: A and B are walled off from every leaf.")
+  })
+}
+
+test "falling out at the start is told instead of a wall" with scenarios {
+  with_level("...#@\n...##\n>A.>B\n##...\n", () => {
+    expect run_command("level") == unsolvable("No solution: a caterpillar falls out at the start.")
+  })
+}
+
+test "a path to any one leaf will do, and gravity, food and bodies don't block it" with scenarios {
+  with_level("...#..@\n...#...\n...#...\n...#...\n>A@#>B.\n#######\n", () => {
+    expect run_command("level") == unsolvable("No solution (63 states searched).")
+    expect run_command("--solve-only", input: ">B>A*@\n######\n") == CommandResult {
+      stdout: """
+        The shortest solution takes 6 moves (6 states searched).
+          A: right right
+          B: right right right right
+
+        """,
+    }
+  })
+}
+
 test "a search that gives up exits with 3, and doesn't say that there's no solution"
     with scenarios {
   with_level("A.B...@\n#######\n", () => {
