@@ -1,5 +1,6 @@
 // These tests run the real main on a simulated machine.
 import server/scenarios { CommandResult, run_command, start_command }
+import ./samples { Kind }
 
 fn with_level(level: Str, scene: fn()) {
   scenarios.run(main, autostart: false, files: [("level", level)], scene)
@@ -100,6 +101,42 @@ test "a path to any one leaf will do, and gravity, food and bodies don't block i
 
         """,
     }
+  })
+}
+
+// Lets the leaves spread over all but the scenery, and returns the letters that are left.
+fn heads_left_by_a_flood(picture: Str) -> Text {
+  var symbols = copy picture.bytes
+  line = picture.find_or_end('\n') + 1
+  for _ in 0..symbols.size {
+    for at in 0..symbols.size {
+      is_beside_a_leaf = [-line, -1, 1, line].any(step => symbols.get(at + step) == '@')
+      if is_beside_a_leaf and symbols[at] is not '#' | '%' | '\n' { symbols[at] = '@' }
+    }
+  }
+
+  "AB".bytes.filter(head => symbols.has(head)).utf8_lossy()
+}
+
+test "just those with no path to a leaf are called walled off, on each kind of level"
+    with scenarios {
+  set_time_limit(120s)
+  with_level("", () => {
+    var answers = Set<Text>()
+    for level in Kind.all.filter(kind => kind.leaves > 0).flat_map(kind => kind.levels(80)) {
+      picture = drawing.draw(level)
+      result = run_command("--solve-only --max-states 1", input: picture)
+      heads = heads_left_by_a_flood(picture)
+      match heads {
+        "" => expect not result.stdout.contains("walled off")
+        "AB" => expect result == unsolvable("No solution: A and B are walled off from every leaf.")
+        else => expect result == unsolvable("No solution: {heads} is walled off from every leaf.")
+      }
+
+      answers.add(heads)
+    }
+
+    expect answers.keys().sorted() == ["", "A", "AB", "B"]
   })
 }
 
