@@ -10,6 +10,7 @@ None.
 4. No solution is shorter than the one I'm shown, and I'm told that there's none only if there's none.
 5. Something is called unnecessary only if the level was solved again without it.
 6. A search of tens of millions of states fits in an ordinary computer's memory.
+7. I'm told that a caterpillar is walled off only if no moves could bring it to a leaf.
 
 ## Other rules
 - The same level gives the same answer on every run, on any number of cores.

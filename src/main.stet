@@ -9,6 +9,7 @@ import ./report
 import ./scene { Scene }
 import ./search { Findings, Limits }
 import ./solver { Piece, Verdict }
+import ./walls
 
 // This leaves the largest scene 256 bytes a cell, for comments and indents.
 const max_level_bytes = 1 << 20
@@ -59,6 +60,17 @@ fn complain(message: Str) -> u8 {
 }
 
 fn run(level: Scene, options: Options) -> Exit {
+  // A caterpillar is called walled off only if no moves could bring it to a leaf.
+  claim before report.walled_off(named) {
+    every who in named { level.model().is_stranded(who) }
+  }
+
+  walled_off = walls.walled_off(level)
+  if not walled_off.is_empty() and not search.falls_out_at_start(level) {
+    io.write_stdout(report.walled_off(walled_off))
+    return :unsolvable
+  }
+
   findings = solver.solve(level, Limits { max_states: options.max_states })
   io.write_stdout(report.headline(findings))
   moves = match findings.outcome {

@@ -84,6 +84,60 @@ test "a caterpillar that's walled off is named without a search, whatever the op
   })
 }
 
+test "walled-off levels that are too large to search are answered" with scenarios {
+  (who, level) = each(
+    (
+      "A and B are",
+      """
+        ..............#@
+        ..............##
+        ................
+        ..*..*..*..*..*.
+        .*..*..*..*..*..
+        ..*..*..*..*..*.
+        >>A.*.*.*.**.B<<
+        ################
+        """,
+    ),
+    (
+      "A and B are",
+      """
+        ................
+        ..............%.
+        .............%@%
+        ..............%.
+        ................
+        ....*.....%.....
+        ......*..*%.....
+        ..%.......%..*..
+        ..%...##...*....
+        .*%.*...........
+        >>A.....*...B<<.
+        ######..########
+        """,
+    ),
+    (
+      "A is",
+      """
+        ............%.....
+        ............%.....
+        ............%...@.
+        ............%.....
+        ....*.......%.....
+        .......*...*%..*..
+        ..%.........%.....
+        ..%...##....%.*...
+        .*%......*..%.....
+        >>A.....*...%.B<<.
+        ######..##########
+        """,
+    ),
+  )
+  with_level(level, () => {
+    expect run_command("level") == unsolvable("No solution: {who} walled off from every leaf.")
+  })
+}
+
 test "falling out at the start is told instead of a wall" with scenarios {
   with_level("...#@\n...##\n>A.>B\n##...\n", () => {
     expect run_command("level") == unsolvable("No solution: a caterpillar falls out at the start.")

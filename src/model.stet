@@ -157,6 +157,20 @@ pub spec fn Model.is_solved_by(self, moves: [Move]) -> Bool {
   @settled() is some(start) and start.is_won_by(moves)
 }
 
+// The moves are allowed for as long as it takes this caterpillar to reach a leaf.
+pub spec fn Model.brings_home(self, who: Caterpillar, moves: [Move]) -> Bool {
+  decreases moves.size
+
+  if @body(who).size == 0 { return true }
+  moves.size > 0 and @after(moves[0]) is some(next) and next.brings_home(who, moves[1..])
+}
+
+// No moves bring this caterpillar to a leaf, whatever becomes of the other.
+pub spec fn Model.is_stranded(self, who: Caterpillar) -> Bool {
+  start = @settled() else return true
+  every moves: List<Move> { not start.brings_home(who, moves) }
+}
+
 pub proof fn crawling_is_sound(now: Model, move: Move) {
   require now.is_sound(), now.can_crawl(move)
   claim now.crawled(move).is_sound()

@@ -1,6 +1,6 @@
 // The wording of all that the command prints on standard output.
 import ./drawing
-import ./scene { Move, Scene }
+import ./scene { Caterpillar, Move, Scene }
 import ./search { Findings }
 import ./solver { Piece, Verdict }
 
@@ -13,6 +13,14 @@ pub fn headline(findings: Findings) -> Text {
     :unsolvable => "No solution ({states} searched).\n"
     :gave_up => "Undecided: gave up after {states}.\n"
   }
+}
+
+pub fn walled_off(caterpillars: [Caterpillar]) -> Text {
+  require not caterpillars.is_empty()
+
+  names = caterpillars.map(who => "{Char(who.symbol)}").join(" and ")
+  verb = if caterpillars.size == 1 { "is" } else { "are" }
+  "No solution: {names} {verb} walled off from every leaf.\n"
 }
 
 // Has a line for each run of moves by one caterpillar.

@@ -66,6 +66,14 @@ pub fn Scene.body(self, who: Caterpillar) -> [Cell] {
   if who is :a { @a } else { @b }
 }
 
+// There's no edge, rock or bark here.
+pub fn Scene.is_open(self, cell: Cell) -> Bool {
+  claim result == @model().is_open(Spot.of(cell))
+
+  is_inside = 0 <= cell.column < @width and 0 <= cell.row < @height
+  is_inside and @things.get(cell) is not some(:rock) | some(:bark)
+}
+
 pub fn Scene.food_count(self) -> Size { @things.count((_, thing) => thing is :food) }
 
 // The length of the longer caterpillar, if it ate everything.

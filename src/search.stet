@@ -11,7 +11,7 @@ import ./puzzle { Children, Puzzle }
 import ./scene { Move, Scene }
 import ./survey { Survey }
 import ./sweep { Sweep }
-import ./terrain { State }
+import ./terrain { State, Terrain }
 
 // This much of the sweep's budget takes about as long as expanding one state.
 const sweep_budget_per_state = 250
@@ -55,6 +55,13 @@ pub fn search(
   if cells > 256 { return search_sized<8, 1>(level, limits, pace, origin) }
   if cells > 128 { return search_sized<4, 1>(level, limits, pace, origin) }
   search_sized<2, 1>(level, limits, pace, origin)
+}
+
+// A search of such a level ends at once, with no states.
+pub fn falls_out_at_start(level: Scene) -> Bool {
+  claim result == (level.model().settled() is none)
+
+  Terrain.of<64>(level).state_of<128>(level) is none
 }
 
 fn search_sized<n, m>(

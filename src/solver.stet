@@ -170,11 +170,7 @@ fn judge(
 
 // Nothing can touch a piece that has only scenery and edges around it, so it changes no move.
 fn is_buried(level: Scene, piece: Piece) -> Bool {
-  Direction.all.all(direction => {
-    next = piece.cell.step(direction)
-    is_inside = 0 <= next.column < level.width and 0 <= next.row < level.height
-    not is_inside or level.things.get(next) is some(:rock) | some(:bark)
-  })
+  Direction.all.all(direction => not level.is_open(piece.cell.step(direction)))
 }
 
 fn shortest_that_solves(level: Scene, known: [List<Move>]) -> List<Move>? {
