@@ -1,14 +1,11 @@
 #!/usr/bin/env python3
 # Checks the peak resident memory of the built program, $PROGRAM, on tens of millions of states, and
 # that --max-states limits it on levels of every size.
-import os
-import pathlib
 import random
-import subprocess
 import sys
 import tempfile
 
-LEVELS = pathlib.Path(__file__).parent.parent / "levels"
+from measuring import LEVELS, measure
 
 # Each limit is in MB, and is a little over what was measured, which is in README.md.
 CASES = [
@@ -26,23 +23,6 @@ CASES = [
 
 # README.md allows about 125 bytes for each state of one or two words.
 MAX_STATES, BYTES_PER_STATE = 2_000_000, 140
-
-
-# Returns the exit code, the output and the peak in MB.
-def measure(drawing, options):
-    child = subprocess.Popen(
-        [os.environ["PROGRAM"], *options],
-        env={**os.environ, "STET_CORES": "4"},  # More cores would hold more searches at once.
-        stdin=subprocess.PIPE,
-        stdout=subprocess.PIPE,
-        text=True,
-    )
-    with child.stdin:
-        child.stdin.write(drawing)
-    output = child.stdout.read()
-    _, status, usage = os.wait4(child.pid, 0)
-    peak = usage.ru_maxrss >> (20 if sys.platform == "darwin" else 10)
-    return os.waitstatus_to_exitcode(status), output, peak
 
 
 # The leaf is under the floor, too far from the one hole in it. A state takes at most two words.
