@@ -1,7 +1,10 @@
 # Notes
 
 ## Open questions about the spec
-None.
+- **May one piece be slower, so that four at once stay under 8 GB?** I took it that it may. A piece that's
+  judged beside others starts again alone once it counts 1.55 GB, as it does at 5 million states. That
+  comes first only if a state takes about 7 words, as with 130 pieces of food. Such a piece is still
+  decided, but can take up to twice as long as it did with no limit, even if the run fits in 4 GB.
 
 ## What must always hold
 1. A caterpillar is always in one piece, and never overlaps itself or anything else.
@@ -11,11 +14,15 @@ None.
 5. Something is called unnecessary only if the level was solved again without it.
 6. A search of tens of millions of states fits in an ordinary computer's memory.
 7. I'm told that a caterpillar is walled off only if no moves could bring it to a leaf.
+8. Without `--max-states`, no level takes 8 GB on up to four cores.
+9. A search that gives up never leads to "No solution" or to a needed piece.
 
 ## Other rules
 - The same level gives the same answer on every run, on any number of cores.
 - Only a level that has a solution is checked for unnecessary pieces. A leaf is never taken away.
 - If a piece held up a caterpillar at the start, that one falls before the first move without it.
+- The 8 GB is 8,000,000,000 bytes of resident memory. What takes 4 GB with no limit is still decided.
+- If there's no room for the sweep, it's dropped, and the search goes on alone for as long as it fits.
 - Food needn't be eaten. It's only a way to grow.
 - A piece of scenery is one cell of rock or bark. Pieces are taken away one at a time, so two that are
   each unnecessary may not both be spared.

@@ -6,6 +6,7 @@
 // answer is the same on any number of cores.
 import ./key_set { KeySet }
 import ./puzzle { Children, Puzzle }
+import ./room { assumed_cores, with_slack }
 
 pub const shard_count = 8
 
@@ -17,6 +18,12 @@ const states_per_batch_item = 6 * shard_count
 // A round with fewer words than this takes less time than waking the other cores.
 const words_for_all_cores = 600
 
+// Either caterpillar can go four ways.
+const most_children = 8
+
+// There are two sets of outboxes, as well as the inboxes.
+const boxes_per_key = 3
+
 // The keys that one shard has for each shard.
 type Outbox = List<List<u64>>
 
@@ -27,7 +34,9 @@ type Shard {
   round_starts: List<Int> = [0],
   // Repeats among these aren't dropped until they're collected, and the costliest never are.
   waiting: Children,
+  most_cheapest: Size = 0,  // The list of the cheapest keeps its memory for this many words.
   inbox: List<u64> = [],
+  most_collected: Size = 0,  // So does the inbox.
   outbox: Outbox = List.filled(shard_count, []),
 }
 
@@ -64,6 +73,27 @@ pub fn Frontier.winner(self) -> List<u64>? {
   none
 }
 
+// The most memory that it can take from now until the next round has ended.
+pub fn Frontier.peak_bytes(self) -> Int {
+  sent = 8 * @words_sent()
+  round_starts = 8 * shard_count
+  var bytes = @bytes() + round_starts + sent + with_slack(most_children * sent), growing = 0
+  for own, shard in @shards {
+    collected = @sent.sum(outbox => outbox[own].size)
+    bytes += 8 * boxes_per_key * max(collected - shard.most_collected, 0)
+    table = shard.seen.bytes_after(collected / @words)
+    if table == shard.seen.bytes() { continue }
+
+    // A core holds the old table until it has filled the new one.
+    growing += 1
+    bytes += if growing <= assumed_cores { table } else { table - shard.seen.bytes() }
+  }
+
+  bytes
+}
+
+pub fn Frontier.bytes(self) -> Int { @shards.sum(shard => shard.bytes()) }
+
 // A state that costs more than `max_cost` is dropped. So is any that `screen` removes from the keys
 // that a shard has collected.
 pub fn Frontier.run_round<n, m>(
@@ -97,6 +127,7 @@ pub fn Frontier.advance(edit self) -> Bool {
   for edit shard in @shards {
     shard.waiting.by_extra_cost.remove(0)
     shard.waiting.by_extra_cost.push([])
+    shard.most_cheapest = 0
   }
 
   @cost += 1
@@ -141,11 +172,18 @@ fn shards_per_core(words: Int) -> Int {
 
 fn Frontier.words_sent(self) -> Int { @sent.sum(outbox => outbox.sum(keys => keys.size)) }
 
+fn Shard.bytes(self) -> Int {
+  emptied = max(@most_cheapest - @waiting.by_extra_cost[0].size, 0)
+  in_transit = boxes_per_key * @most_collected
+  @seen.bytes() + @waiting.bytes() + 8 * (@keys.size + @round_starts.size + emptied + in_transit)
+}
+
 inline fn Shard.keys_of(self, round: Int) -> [u64] {
   @keys[@round_starts[round]..@round_starts[round + 1]]
 }
 
 fn Shard.expand_inbox<n, m>(edit self, puzzle: Puzzle<n, m>, max_extra: Int) {
+  @most_collected = max(@most_collected, @inbox.size)
   first = @keys.size
   @seen.add_all(@inbox, edit @keys)
   @round_starts.push(@keys.size)
@@ -157,6 +195,7 @@ fn Shard.expand_inbox<n, m>(edit self, puzzle: Puzzle<n, m>, max_extra: Int) {
 inline fn Shard.send(edit self, batch: Size, words: Size) {
   for edit keys in @outbox { keys.clear() }
   edit cheapest = @waiting.by_extra_cost[0]
+  @most_cheapest = max(@most_cheapest, cheapest.size)
   kept = max(cheapest.size - batch * words, 0)
   for at in kept..cheapest.size by words {
     key = cheapest[at..at + words]

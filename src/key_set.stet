@@ -11,7 +11,7 @@ const group_size = 8
 
 type SlotBits = Int where initial_slot_bits <= it <= 48
 
-// A slot is empty if its first word is 0. At least a quarter of them are, so a lookup soon ends.
+// A slot is empty if its first word is 0. At least 3 in 16 of them are, so a lookup soon ends.
 pub type KeySet { key_words: Size, slot_bits: SlotBits, table: List<u64>, pub readonly size: Size }
 
 pub fn KeySet.new(key_words: Size) -> KeySet {
@@ -43,10 +43,33 @@ pub fn KeySet.add_all(edit self, keys: [u64], edit added: List<u64>) {
     }
   }
 
+  @make_room_for(keys.size / @key_words)
   match @key_words {
     1 => @add_words(keys, edit added)
     2 => @add_long_keys(2, keys, edit added)  // This is compiled with no loops over a key's words.
     else => @add_long_keys(@key_words, keys, edit added)
+  }
+}
+
+pub fn KeySet.bytes(self) -> Int { 8 * @table.size }
+
+// What it will take once `add_all` has been given this many keys, whether or not they're new.
+pub fn KeySet.bytes_after(self, more: Int) -> Int { (8 * @key_words) << @slot_bits_for(more) }
+
+// A large table doubles only once it's too full, and not because the next keys might all be new.
+inline fn KeySet.slot_bits_for(self, more: Int) -> SlotBits {
+  var bits = @slot_bits
+  while 4 * @size > 3 << bits or 16 * (@size + more) > 13 << bits { bits += 1 }
+  bits
+}
+
+fn KeySet.make_room_for(edit self, more: Int) {
+  claim every key: List<u64> {
+    if is_key(key, @key_words) and @has(key) { (old self).has(key) }
+  }
+
+  for _ in 0..@slot_bits_for(more) - @slot_bits {
+    if @key_words == 1 { @grow_words() } else { @grow() }
   }
 }
 
@@ -86,8 +109,6 @@ simd fn KeySet.add_words(edit self, keys: [u64], edit added: List<u64>) {
     invariant all_come_from(@table, old @table, added[old added.size..])
 
     end = min(first + new.size, keys.size)
-    while @is_too_small_for(@size + end - first) { @grow_words() }
-
     spec before = @table
     slot_bits = @slot_bits
     edit table = @table[..]
@@ -151,8 +172,6 @@ fn KeySet.double(edit self) -> List<u64> {
   replace(edit @table, List.filled(2 * @table.size, u64(0)))
 }
 
-inline fn KeySet.is_too_small_for(self, size: Int) -> Bool { 4 * size > 3 << @slot_bits }
-
 inline fn KeySet.add_long_keys(edit self, words: Size, keys: [u64], edit added: List<u64>) {
   proved require words == @key_words
   claim added.size >= old added.size
@@ -196,7 +215,6 @@ inline fn KeySet.add_long_keys(edit self, words: Size, keys: [u64], edit added: 
     spec fresh = fresh + key
     spec count += 1
     @size += 1
-    if @is_too_small_for(@size) { @grow() }
   }
 
   prove added[old added.size..] == fresh and done * words >= keys.size

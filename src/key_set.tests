@@ -13,8 +13,9 @@ test "it adds the same keys as the built-in Set" (batches: List<List<[Word; 3]>>
       model.add(key)
     }
 
+    foreseen = set.bytes_after(batch.size)
     set.add_all(keys, edit added)
-    expect added == expected and set.size == model.size
+    expect added == expected and set.size == model.size and set.bytes() == foreseen
   }
 }
 
@@ -22,7 +23,7 @@ test "growing loses no key" {
   words = each(1, 2, 3)
   keys = List.filled_by(5000 * words, i => u64(i + 1))
   var set = KeySet.new(words), added = List<u64>()
-  for _ in 0..2 { set.add_all(keys, edit added) }
+  for batch in keys.repeat(2).chunks(each(10, 5000) * words) { set.add_all(batch, edit added) }
   expect added == keys and set.size == 5000
 }
 
@@ -35,4 +36,11 @@ test "a lookup wraps around from the last slot to the first" {
   keys = colliding[..room + 2]
   for key in keys.repeat(2) { set.add_all(key, edit added) }
   expect added == keys.flatten() and set.table[..2 * words] == keys[room..].flatten()
+}
+
+test "a table that's three quarters full doesn't double for a batch of repeats" {
+  keys = List.filled_by(3 << 10, i => u64(i + 1))
+  var set = KeySet.new(1), added = List<u64>()
+  set.add_all(keys, edit added)
+  expect set.bytes_after(200) == 8 * (4 << 10)
 }

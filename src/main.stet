@@ -4,8 +4,10 @@
 import cli
 import io
 import system
+import tasks
 import ./drawing
 import ./report
+import ./room
 import ./scene { Scene }
 import ./search { Findings, Limits }
 import ./solver { Piece, Verdict }
@@ -37,6 +39,10 @@ table Exit    | code: u8 {
 
 fn main() -> u8 {
   options = cli.read<Options>("caterpillars") catch e { return cli.report(e) }
+
+  // This stops nothing, but without it the runtime may keep gigabytes that have been freed.
+  if options.max_states is none { tasks.set_process_memory_limit(room.default_bytes) }
+
   text = read_level(options.level) catch e { return complain("{e}") }
   level = drawing.parse(text) catch e { return complain(e.message()) }
   exit = run(level, options) catch e {
@@ -71,7 +77,8 @@ fn run(level: Scene, options: Options) -> Exit {
     return :unsolvable
   }
 
-  findings = solver.solve(level, Limits { max_states: options.max_states })
+  limits = Limits.of(options.max_states)
+  findings = solver.solve(level, limits)
   io.write_stdout(report.headline(findings))
   moves = match findings.outcome {
     :solved(moves) => moves
@@ -81,14 +88,14 @@ fn run(level: Scene, options: Options) -> Exit {
 
   io.write_stdout(report.move_list(moves))
   if options.frames { io.write_stdout(report.frames(level, moves)) }
-  if options.solve_only { :solved } else { audit(level, moves.size, findings, options.max_states) }
+  if options.solve_only { :solved } else { audit(level, moves.size, findings, limits) }
 }
 
 // A piece can take a long search, so the verdicts are printed as they come.
-fn audit(level: Scene, shortest: Int, take findings: Findings, max_states: Int?) -> Exit {
+fn audit(level: Scene, shortest: Int, take findings: Findings, limits: Limits) -> Exit {
   io.write_stdout(report.audit_heading)
   var verdicts = List<(Piece, Verdict)>()
-  solver.judge_each(level, findings, max_states, (piece, verdict) => {
+  solver.judge_each(level, findings, limits, (piece, verdict) => {
     io.write_stdout(report.verdict_line(piece, verdict, shortest))
     verdicts.push((piece, verdict))
   })

@@ -1,8 +1,12 @@
 // A set of pairs of one caterpillar's pose and the other's perch, which remembers those that it
 // hasn't yet handed out. A pose's pairs are kept a strip at a time, and only where it has some.
-import ./poses { Pose, Strip }
+import ./poses { Pose, Strip, strip_bytes }
+import ./room { with_slack }
 
 type Entry { seen: Strip, fresh: Strip }
+
+// That's with its place in the queue.
+const entry_bytes = with_slack(2 * strip_bytes + 4)
 
 // The pairs whose perches are in one strip.
 pub type PairSet {
@@ -19,7 +23,8 @@ pub fn PairSet.new(pose_count: Size) -> PairSet {
   }
 }
 
-pub inline fn PairSet.add(edit self, pose: Pose, perches: Strip) {
+// Any memory that this takes is added to `bytes`.
+pub inline fn PairSet.add(edit self, pose: Pose, perches: Strip, edit bytes: Int) {
   slot = @slots[pose]
   new = perches.without(@entries[slot].seen)
   if new.is_empty() { return }
@@ -28,6 +33,7 @@ pub inline fn PairSet.add(edit self, pose: Pose, perches: Strip) {
   if slot == 0 {
     @slots[pose] = u32(@entries.size)
     @entries.push(Entry { seen: new, fresh: new })
+    bytes += entry_bytes
   } else {
     edit entry = @entries[slot]
     entry = Entry { seen: entry.seen.union(new), fresh: entry.fresh.union(new) }

@@ -6,7 +6,8 @@
 import ./bits
 import ./board { Board, FoodSet, anchored }
 import ./poses { Poses, Strip, strip_size }
-import ./side { Crawler, Meals, Row, Side }
+import ./room { Room }
+import ./side { Crawler, Meals, Row, Side, empty_side_bytes, pair_bytes }
 
 // The caterpillars obey the same rules, so they're known only by their lengths. A caterpillar
 // that has reached the leaf has a length of 0.
@@ -19,6 +20,11 @@ pub fn Phase.new(uneaten: FoodSet, one: Size, other: Size) -> Phase {
 // Some of the ways into a phase. `eater` is the new length of the one that ate.
 pub data Entrance { phase: Phase, eater: Size, meals: Meals }
 
+// That's with its share of the list and the map that it waits in.
+const entrance_bytes = 200
+
+pub fn Entrance.bytes(self) -> Int { entrance_bytes + @meals.bytes() }
+
 pub data Explored { states: Int, exits: List<Entrance> }
 
 // The poses are those for the phase's two lengths.
@@ -28,7 +34,11 @@ pub fn Phase.explore(
   longer: Poses,
   shorter: Poses,
   entrances: [Entrance],
+  room: Room,
 ) -> Explored {
+  second_side = if @longer == @shorter { 0 } else { empty_side_bytes(shorter, longer) }
+  room.check(empty_side_bytes(longer, shorter) + second_side)
+
   contents = board.contents_with(@uneaten)
   falls = board.falls_with(@uneaten)
   longer_falls = longer.falls(falls)
@@ -41,11 +51,13 @@ pub fn Phase.explore(
   if @longer != @shorter { sides.push(Side.new(board, contents, other, one)) }
 
   for entrance in entrances {
-    sides[Int(entrance.eater != @longer)].add_meals(entrance.meals)
+    own = Int(entrance.eater != @longer)
+    own_room = room_for(sides, own, room)
+    sides[own].add_meals(entrance.meals, own_room)
   }
 
   loop {
-    for own in 0..sides.size { take_turn(edit sides, own, sides.size - 1 - own) }
+    for own in 0..sides.size { take_turn(edit sides, own, sides.size - 1 - own, room) }
     if not sides.any(side => side.has_fresh()) { break }
   }
 
@@ -57,16 +69,29 @@ pub fn Phase.explore(
     exits.append(@exits(side.base_meals.take(), base, mover))
   }
 
+  room.check(exits.sum(exit => exit.bytes()))
   Explored { states, exits }
 }
 
+// What the other side, if there is one, leaves of the phase's room.
+fn room_for(sides: [Side], own: Size, room: Room) -> Room {
+  room.less(sides.sum(side => side.bytes()) - sides[own].bytes())
+}
+
 // Expands one side's fresh states, and hands over those that belong on the other.
-simd fn take_turn(edit sides: [Side], own: Size, other: Size) {
+simd fn take_turn(edit sides: [Side], own: Size, other: Size, room: Room) {
   mover = sides[own].mover.poses
   base = sides[own].base.poses
   for strip in 0..base.strip_count() {
-    sides[own].expand(strip)
-    for (pose, perch) in sides[own].overtaken.take() { sides[other].add_one(pose, perch) }
+    own_room = room_for(sides, own, room)
+    sides[own].expand(strip, own_room)
+
+    overtaken = sides[own].overtaken.take()
+    other_room = room_for(sides, other, room.less(pair_bytes * overtaken.size))
+    for (pose, perch) in overtaken {
+      other_room.check(sides[other].bytes())
+      sides[other].add_one(pose, perch)
+    }
   }
 
   var square = List.filled(strip_size, Strip.empty())
@@ -75,6 +100,7 @@ simd fn take_turn(edit sides: [Side], own: Size, other: Size) {
       tile = strip * mover.strip_count() + other_strip
       if not replace(edit sides[own].is_changed[tile], false) { continue }
 
+      room.check(sides.sum(side => side.bytes()))
       square.fill(Strip.empty())
       for i, pose in mover.perches.chunk_up_to(other_strip, strip_size) {
         if sides[own].mover.falls[pose] == anchored {
@@ -103,7 +129,11 @@ fn Phase.exits(self, take by_thing: List<Meals>, eater: Size, other: Size) -> Li
       (@uneaten & ~(u64(1) << thing), eater + 1)
     }
 
-    exits.push(Entrance { phase: Phase.new(uneaten, length, other), eater: length, meals })
+    exits.push(Entrance {
+      phase: Phase.new(uneaten, length, other),
+      eater: length,
+      meals: meals.trimmed(),
+    })
   }
 
   exits

@@ -4,6 +4,7 @@ import ./bits { Bits }
 import ./board { Board, Fall, anchored, no_room }
 import ./body { Strides }
 import ./grid { Cell, Direction }
+import ./room { Room, unlimited }
 
 // A pose is a shape's index times the board's size, plus the head's cell. So falling a row adds 1.
 pub type Pose = u32
@@ -15,6 +16,7 @@ pub const home: Pose = 0
 // strip is a set of consecutive ones.
 pub const strip_words = 8
 pub const strip_size = 64 * strip_words
+pub const strip_bytes = 8 * strip_words
 pub type Strip = Bits<strip_words>
 
 pub data Shape {
@@ -23,6 +25,9 @@ pub data Shape {
   // The same for a move that eats, which gives a pose of the next length.
   grown: [i32; 4] = [0; 4],
 }
+
+// That's with its turns.
+const shape_bytes = 44
 
 pub type Poses {
   pub readonly length: Size,
@@ -35,13 +40,22 @@ pub type Poses {
   covers: List<Strip> = [],
 }
 
-pub fn Poses.of(board: Board, length: Size) -> Poses {
+pub fn Poses.of(board: Board, length: Size, room: Room = unlimited) -> Poses {
   require length <= 32
 
   var poses = Poses { length, cell_count: board.size(), turns: all_turns(length, board.strides) }
   poses.add_shapes(board.strides)
-  poses.add_perches(board.least_falls())
+  poses.add_perches(board.least_falls(), room)
   poses
+}
+
+pub fn Poses.count(self) -> Int { @shapes.size * @cell_count }
+
+pub fn Poses.bytes(self) -> Int { @bytes_with(@perches.size) }
+
+fn Poses.bytes_with(self, perches: Size) -> Int {
+  covers = perches.ceil_div(strip_size) * @cell_count
+  shape_bytes * @shapes.size + 4 * (@offsets.size + @count() + perches) + strip_bytes * covers
 }
 
 // A new turn is the lowest pair of bits, so this order is a rising one.
@@ -99,8 +113,10 @@ fn Poses.shape_with(self, turns: u64) -> Int { @turns.partition_point(other => o
 
 // Perches are sorted by their heads and then by their turns from the front, so that those in one
 // strip mostly cover the same cells, and lead to the same few strips.
-fn Poses.add_perches(edit self, least_falls: [Fall]) {
+fn Poses.add_perches(edit self, least_falls: [Fall], room: Room) {
   falls = @falls(least_falls)
+  room.check(2 * falls.size + @bytes_with(falls.count(fall => fall == anchored)))
+
   order =
     List.filled_by(@turns.size, shape => shape).sorted_by(shape => @turns[shape].reverse_bits())
   @perch_numbers = List.filled(falls.size, 0)

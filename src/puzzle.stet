@@ -2,6 +2,7 @@
 import ./block { Block, Tables, lanes }
 import ./estimate { Estimate }
 import ./packing { Packing }
+import ./room { with_slack }
 import ./scene { Move, Scene }
 import ./terrain { State, Terrain }
 
@@ -17,6 +18,8 @@ pub data Children {
   by_extra_cost: List<List<u64>> = [[]],  // Their keys, by how much more they cost than a parent.
   winner: List<u64>? = none,              // The key of a parent that's one move from a win.
 }
+
+pub fn Children.bytes(self) -> Int { @by_extra_cost.sum(keys => with_slack(8 * keys.size)) }
 
 pub fn Puzzle.of<n, m>(level: Scene) -> Puzzle<n, m> {
   terrain = Terrain.of<n>(level)

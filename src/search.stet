@@ -8,6 +8,7 @@
 import ./frontier { Frontier }
 import ./grid { Cell }
 import ./puzzle { Children, Puzzle }
+import ./room { Room, default_bytes, unlimited }
 import ./scene { Move, Scene }
 import ./survey { Survey }
 import ./sweep { Sweep }
@@ -28,6 +29,16 @@ pub data Limits {
   max_states: Int? = none,  // The search gives up if it expands more than this, with no solution.
   max_stored: Int? = none,  // The same, but the states that the sweep counts are left out.
   max_moves: Int? = none,   // A solution that's longer than this doesn't count.
+  room: Room = unlimited,   // It gives up before it takes more memory than this.
+}
+
+// A limit on the states takes the place of the one on memory.
+pub fn Limits.of(max_states: Int?) -> Limits {
+  if max_states is none {
+    Limits { room: Room { bytes: default_bytes } }
+  } else {
+    Limits { max_states }
+  }
 }
 
 // How a search spends its time, which doesn't change whether it finds a solution, or how long that
@@ -70,6 +81,14 @@ fn search_sized<n, m>(
   pace: Pace,
   origin: Origin? = none,
 ) -> Findings {
+  // A limit is never a reason to say that there's no solution. Someone has to fall out at the
+  // start, or else the search or the sweep has to run out of states.
+  claim if result.outcome is :unsolvable and limits.max_moves is none {
+    level.model().settled() is none
+      or last Frontier.advance returned false
+      or last swept_without_a_win returned some(_)
+  }
+
   puzzle = Puzzle.of<n, m>(level)
   if origin is some(known) and rules_out_a_win(puzzle, known, limits, pace) is some(states) {
     return Findings { outcome: :unsolvable, states }
@@ -81,6 +100,15 @@ fn search_sized<n, m>(
   var sweep = if limits.max_moves is none { Sweep.of(level) } else { none }
   max_cost = limits.max_moves else Int.max_value()
   while frontier.cost <= max_cost {
+    bytes = frontier.peak_bytes()
+    if not limits.room.holds(bytes) {
+      return Findings { outcome: :gave_up, states: frontier.states() }
+    }
+
+    // Only the search can give a solution, so the sweep has to make do with what that leaves.
+    spare = limits.room.less(bytes)
+    if sweep is some(running) and not spare.holds(running.bytes) { sweep = none }
+
     frontier.run_round(puzzle, max_cost, pace.largest_batch, (_, edit _) => {})
     states = frontier.states()
     if frontier.winner() is some(key) {
@@ -90,7 +118,8 @@ fn search_sized<n, m>(
 
     if limits.is_exceeded_by(states) { return Findings { outcome: :gave_up, states } }
 
-    if swept_without_a_win(edit sweep, pace.sweep_time(states), limits) is some(all) {
+    sweep_limits = Limits { ..limits, room: spare }
+    if swept_without_a_win(edit sweep, pace.sweep_time(states), sweep_limits) is some(all) {
       return Findings { outcome: :unsolvable, states: all }
     }
 
@@ -107,11 +136,12 @@ fn rules_out_a_win<n, m>(puzzle: Puzzle<n, m>, origin: Origin, limits: Limits, p
   max_cost = survey.shortest - 1
   if limits.max_moves != max_cost { return none }
 
-  departures = try survey.departures(puzzle, origin.piece)
+  departures = try survey.departures(puzzle, origin.piece, limits.room)
   var frontier = Frontier.new(puzzle.packing.words, survey.first_cost, departures)
   loop {
     cost = frontier.cost
     if cost > max_cost { return frontier.states() }
+    if not limits.room.holds(frontier.peak_bytes()) { return none }
     frontier.run_round(
       puzzle,
       max_cost,
@@ -137,10 +167,12 @@ fn Pace.sweep_time(self, states: Int) -> Int {
 // Gives the sweep its turn. If it finishes and finds no win, returns how many states there are.
 // The sweep is dropped once it can't do that.
 fn swept_without_a_win(edit sweep: Sweep?, time: Int, limits: Limits) -> Int? {
+  claim if result is not none { sweep is some(ended) and ended.progress is :cannot_win }
+
   edit running = sweep else return none
 
-  // It can't stop inside a phase, so it's given no longer than the search needs to reach the limit.
-  running.advance(sweep_budget_per_state * min(time, limits.max_states else time))
+  // It can't pause inside a phase, so it gets no longer than the search needs to reach the limit.
+  running.advance(sweep_budget_per_state * min(time, limits.max_states else time), limits.room)
   is_out_of_time = running.progress is :unfinished and is_over(time, limits.max_states)
   if is_out_of_time
       or is_over(running.states, limits.max_states)

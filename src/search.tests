@@ -134,3 +134,41 @@ test "it goes on past costs that have no states" {
   expect fewest_moves(level) is not none
   check_against_plain(level)
 }
+
+test "only a search with no limit on its states has one on its memory" {
+  expect Limits.of(5) == Limits { max_states: 5 }
+  expect Limits.of(none).max_states is none and 4 << 30 < Limits.of(none).room.bytes < 8_000_000_000
+}
+
+test "in any room, it either gives up or agrees with a plain search" {
+  set_time_limit(120s)
+  var gave_up = 0
+  for (level, answer) in each(Kind.all).answered_levels(40) {
+    for bits in 10..=24 {
+      limits = Limits { room: Room { bytes: 1 << bits } }
+      findings = search(level, limits, Pace { states_before_sweep: 0 })
+      if findings.outcome is :gave_up and bits < 24 {
+        gave_up += Int(findings.states > 0)
+      } else {
+        expect answer_of(level, findings) == answer
+      }
+    }
+  }
+
+  expect gave_up > 0
+}
+
+test "a round never takes more memory than the frontier said that it could" {
+  for level in each(Kind.all).levels(40) {
+    puzzle = Puzzle.of<4, 1>(level)
+    start = puzzle.terrain.state_of<1>(level) else panic("nobody falls out")
+    first = Children { by_extra_cost: [puzzle.key_of(start)] }
+    var frontier = Frontier.new(puzzle.packing.words, 0, [first])
+    while frontier.states() < 5000 {
+      peak = frontier.peak_bytes()
+      frontier.run_round(puzzle, Int.max_value(), 8192, (_, edit _) => {})
+      expect 2 * 8 * puzzle.packing.words * frontier.states() <= frontier.bytes() <= peak
+      if not frontier.advance() { break }
+    }
+  }
+}

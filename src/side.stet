@@ -6,7 +6,8 @@
 import ./board { Board, Content, Fall, anchored, drops_out }
 import ./body { Strides }
 import ./pair_set { PairSet }
-import ./poses { Pose, Poses, Strip, home, strip_size }
+import ./poses { Pose, Poses, Strip, home, strip_bytes, strip_size }
+import ./room { Room, with_slack }
 
 // One caterpillar in one phase: its poses, and how far each falls.
 pub data Crawler { poses: read Poses, falls: [Fall] }
@@ -18,6 +19,19 @@ pub data Row { pose: Pose, strip: u32, perches: Strip }
 // comes first in each.
 pub data Meals { rows: List<Row> = [], pairs: List<(Pose, Pose)> = [] }
 
+const row_bytes = 8 + strip_bytes
+pub const pair_bytes = 8
+
+pub fn Meals.bytes(self) -> Int {
+  with_slack(row_bytes * @rows.size) + with_slack(pair_bytes * @pairs.size)
+}
+
+pub fn Meals.trimmed(take self) -> Meals {
+  room.trim(edit @rows, row_bytes)
+  room.trim(edit @pairs, pair_bytes)
+  self
+}
+
 // What the base's moves do to the perches of one strip.
 type Steps {
   // For each perch, the anchored perches that it crawls to, filled up with its own number.
@@ -27,6 +41,9 @@ type Steps {
   other_ways: List<u8> = [],
   has_other_ways: Strip = Strip.empty(),
 }
+
+// A strip's steps take 17 bytes for each perch. The rest is for the ends of its lists.
+const bytes_per_strip = 17 * strip_size + 4096
 
 pub type Side {
   pub readonly mover: Crawler,
@@ -49,7 +66,16 @@ pub type Side {
   pub is_changed: List<Bool>,
   carried: List<Strip>,  // This is scratch space, and is empty between calls.
   rider_at: List<Pose>,  // For each cell, the latest riding pose that covered it.
+  kept_bytes: Int,       // The memory of the tables, the sets and the meals, which only grows.
 }
+
+// What a side takes before it has any states, with the mover's falls.
+pub fn empty_side_bytes(mover: Poses, base: Poses) -> Int {
+  2 * mover.count()
+    + base.strip_count() * (4 * mover.count() + mover.strip_count() + bytes_per_strip)
+}
+
+pub inline fn Side.bytes(self) -> Int { @kept_bytes + pair_bytes * @overtaken.size }
 
 pub fn Side.new(board: Board, contents: [Content], mover: Crawler, base: Crawler) -> Side {
   strips = base.poses.strip_count()
@@ -64,6 +90,7 @@ pub fn Side.new(board: Board, contents: [Content], mover: Crawler, base: Crawler
     is_changed: List.filled(strips * mover.poses.strip_count(), false),
     carried: List.filled(strips, Strip.empty()),
     rider_at: List.filled(board.size(), home),
+    kept_bytes: empty_side_bytes(mover.poses, base.poses),
   }
 
   for strip in 0..strips { side.add_strip(strip) }
@@ -101,9 +128,15 @@ fn Side.add_strip(edit self, strip: Size) {
 }
 
 // Adds the states that the mover's meals lead to.
-pub simd fn Side.add_meals(edit self, meals: Meals) {
-  for (pose, base_pose) in meals.pairs { @add_pair(pose, base_pose) }
+pub simd fn Side.add_meals(edit self, meals: Meals, room: Room) {
+  for (pose, base_pose) in meals.pairs {
+    room.check(@bytes())
+    @add_pair(pose, base_pose)
+  }
+
   for row in meals.rows {
+    room.check(@bytes())
+
     // The others stood on the food.
     still_anchored = @anchored_perches[row.strip]
     @add_row(Row { ..row, perches: row.perches.common(still_anchored) })
@@ -114,7 +147,9 @@ pub simd fn Side.add_meals(edit self, meals: Meals) {
 }
 
 // The perches have to be anchored, but the mover may still have to fall.
-pub inline fn Side.add_row(edit self, row: Row) { @sets[row.strip].add(row.pose, row.perches) }
+pub inline fn Side.add_row(edit self, row: Row) {
+  @sets[row.strip].add(row.pose, row.perches, edit @kept_bytes)
+}
 
 pub inline fn Side.add_one(edit self, pose: Pose, perch: u32) {
   @add_row(Row { pose, strip: perch / strip_size, perches: Strip.only(perch % strip_size) })
@@ -140,11 +175,12 @@ pub inline fn Side.seen_with(self, pose: Pose, strip: Size) -> Strip {
 pub fn Side.has_fresh(self) -> Bool { @sets.any(set => set.has_fresh()) }
 
 // Expands the strip's fresh states, and all those in the same strip that they lead to.
-pub simd fn Side.expand(edit self, strip: Size) {
+pub simd fn Side.expand(edit self, strip: Size, room: Room) {
   covers = @base.poses.covers_of(strip)
   tiles = strip * @mover.poses.strip_count()
   while @sets[strip].has_fresh() {
     for pose in @sets[strip].take_queue() {
+      room.check(@bytes())
       var perches = @sets[strip].take_fresh(pose)
       if @mover.falls[pose] == anchored {
         @standing += perches.count()
@@ -202,9 +238,8 @@ inline fn Side.move_mover(edit self, row: Row, covers: [Strip]) {
     match @contents[target] {
       :solid => {}
       :air => @add_row(Row { ..row, pose: moved(row.pose, shape.crawled[way]), perches })
-      :food(i) =>
-        @mover_meals[i].rows.push(Row { ..row, pose: moved(row.pose, shape.grown[way]), perches })
-      :leaf => @mover_meals[@mover_meals.size - 1].rows.push(Row { ..row, pose: home, perches })
+      :food(i) => @feed_mover(i, Row { ..row, pose: moved(row.pose, shape.grown[way]), perches })
+      :leaf => @feed_mover(@mover_meals.size - 1, Row { ..row, pose: home, perches })
     }
   })
 }
@@ -219,7 +254,7 @@ inline fn Side.move_base(edit self, row: Row) {
 
   for strip in steps.strips {
     perches = replace(edit @carried[strip], Strip.empty())
-    if not perches.is_empty() { @sets[strip].add(row.pose, perches) }
+    if not perches.is_empty() { @sets[strip].add(row.pose, perches, edit @kept_bytes) }
   }
 
   unusual = row.perches.common(steps.has_other_ways)
@@ -245,10 +280,20 @@ inline fn Side.feed_or_drop_base(edit self, rider: Pose, base_pose: Pose, ways: 
     match @contents[target] {
       :solid => {}
       :air => @add_pair(rider, moved(base_pose, shape.crawled[way]))
-      :food(i) => @base_meals[i].pairs.push((moved(base_pose, shape.grown[way]), rider))
-      :leaf => @base_meals[@base_meals.size - 1].pairs.push((home, rider))
+      :food(i) => @feed_base(i, moved(base_pose, shape.grown[way]), rider)
+      :leaf => @feed_base(@base_meals.size - 1, home, rider)
     }
   })
+}
+
+inline fn Side.feed_mover(edit self, thing: Int, row: Row) {
+  @mover_meals[thing].rows.push(row)
+  @kept_bytes += with_slack(row_bytes)
+}
+
+inline fn Side.feed_base(edit self, thing: Int, fed: Pose, rider: Pose) {
+  @base_meals[thing].pairs.push((fed, rider))
+  @kept_bytes += with_slack(pair_bytes)
 }
 
 inline fn moved(pose: Pose, change: i32) -> Pose { Pose(Int(pose) + change) }

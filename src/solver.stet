@@ -1,12 +1,14 @@
 // The answers that a designer is given. The search proposes them, and the plain rules check them.
 import parallel
 import ./grid { Cell, Direction }
+import ./room { assumed_cores }
 import ./scene { Move, Scene, Thing }
 import ./search { Findings, Limits, Origin, Pace }
 import ./survey { Survey }
 
 // A few pieces are judged side by side, while their searches are small. Those that store more
-// states than this start again, and take turns, so that only one large search is in memory.
+// states than this, or outgrow a core's share of the room, start again and take turns, so that only
+// one large search is in memory.
 const small_search = 5_000_000
 const pieces_at_once = 24
 
@@ -57,7 +59,7 @@ pub fn pieces(level: Scene) -> List<Piece> {
 pub fn judge_each<E>(
   level: Scene,
   take solved: Findings,
-  max_states: Int?,
+  limits: Limits,
   tell: fn(Piece, Verdict) fails E,
   small: Int = small_search,
 ) {
@@ -75,7 +77,14 @@ pub fn judge_each<E>(
 
   Findings { outcome, states, frontier } = take solved
   :solved(solution) = outcome else panic("only a level with a solution is judged")
-  survey = if take frontier is some(searched) { Survey.of(level, searched) } else { none }
+  survey = if take frontier is some(searched) {
+    Survey.of(level, searched, limits.room)
+  } else {
+    none
+  }
+
+  alone = Limits { ..limits, room: limits.room.less(survey?.bytes() else 0) }
+  side_by_side = Limits { ..alone, max_stored: small, room: alone.room.share(1, assumed_cores) }
   var known: List<List<Move>> = [solution]
   all = pieces(level)
   for first in 0..all.size by pieces_at_once {
@@ -85,19 +94,14 @@ pub fn judge_each<E>(
     first_verdicts: List<Verdict> = if states > small / room_to_spare {
       List.filled(group.size, :undecided)
     } else {
-      parallel.map(group, piece => judge(level, piece, known, survey, Limits {
-        max_states,
-        max_stored: small,
-      }))
+      parallel.map(group, piece => judge(level, piece, known, survey, side_by_side))
     }
 
     for i, piece in group {
       invariant every told in 0..first + i { announce(all[told]) called }
 
       var verdict = first_verdicts[i]
-      if verdict is :undecided {
-        verdict = judge(level, piece, known, survey, Limits { max_states })
-      }
+      if verdict is :undecided { verdict = judge(level, piece, known, survey, alone) }
 
       if verdict is :unnecessary(moves) { remember(edit known, moves) }
       announce(piece, verdict, tell)

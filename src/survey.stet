@@ -15,8 +15,12 @@ import ./grid { Cell, Direction }
 import ./key_set { KeySet }
 import ./packing { Packing }
 import ./puzzle { Children, Puzzle }
+import ./room { Room, unlimited, with_slack }
 import ./scene { Caterpillar, Move, Scene, max_cells }
 import ./terrain { Terrain }
+
+// Counting the departures' memory takes longer than making one.
+const states_between_checks = 1024
 
 // How much less a state costs than the level's solution. It's 0 for a state that isn't cheaper.
 type Margin = u8
@@ -26,6 +30,7 @@ type Part {
   margins: List<Margin>,  // By slot.
   // For each cell of scenery, the slots of the states that it may matter to.
   touching: List<List<u32>>,
+  bytes: Int,
 }
 
 // The lowest and highest numbered things that make a cell a hold.
@@ -47,14 +52,22 @@ pub type Survey {
   parts: List<Part>,
 }
 
-// The frontier is that of a search that has just won. Returns none if its states don't fit.
-pub fn Survey.of(level: Scene, take frontier: Frontier) -> Survey? {
+// The frontier is that of a search that has just won. Returns none if its states don't fit in a
+// survey, or there's no room for one beside it.
+pub fn Survey.of(level: Scene, take frontier: Frontier, room: Room = unlimited) -> Survey? {
   (first_cost, shortest) = (frontier.first_cost(), frontier.cost)
   layout = Layout.of(level)
   if layout.packing.words > 1 or Margin.of(shortest - first_cost) is none { return none }
   if u32.of(frontier.states()) is none { return none }
 
-  parts = parallel.filled_by(shard_count, shard => Part.of(layout, frontier, shard))
+  share = room.less(frontier.bytes()).share(1, shard_count)
+  parts = parallel.filled_by(
+    shard_count,
+    shard => Part.of(layout, frontier, shard, share),
+  ) catch _ {
+    return none
+  }
+
   Survey {
     shortest,
     first_cost,
@@ -62,6 +75,10 @@ pub fn Survey.of(level: Scene, take frontier: Frontier) -> Survey? {
     sets: frontier.into_sets(),
     parts,
   }
+}
+
+pub fn Survey.bytes(self) -> Int {
+  @sets.sum(set => set.bytes()) + @parts.sum(each => each.bytes)
 }
 
 fn Layout.of(level: Scene) -> Layout {
@@ -103,8 +120,11 @@ inline fn Layout.each_touched(self, body: Body<1>, visit: fn(Int)) {
   }
 }
 
-fn Part.of(layout: Layout, frontier: Frontier, shard: Int) -> Part {
+fn Part.of(layout: Layout, frontier: Frontier, shard: Int, room: Room) -> Part {
   seen = frontier.set_of(shard)
+  var bytes: Int = seen.slot_count()
+  room.check(bytes)
+
   var margins = List.filled(seen.slot_count(), Margin(0))
   frontier.each_round_of(shard, (keys, cost) => {
     margin = Margin(frontier.cost - cost)
@@ -117,30 +137,51 @@ fn Part.of(layout: Layout, frontier: Frontier, shard: Int) -> Part {
   for slot, margin in margins {
     if margin == 0 { continue }
     for body in layout.packing.unpack<1>([seen.word_at(slot)]).bodies {
-      layout.each_touched(body, cell => touching[cell].push(u32(slot)))
+      layout.each_touched(body, cell => {
+        touching[cell].push(u32(slot))
+        bytes += with_slack(4)
+      })
     }
+
+    room.check(bytes)
   }
 
-  Part { margins, touching }
+  Part { margins, touching, bytes }
 }
 
 // Lists the states that the moves lead to which only a missing piece of scenery allows. They're
 // given as children of the level's start. Returns none if the piece changes the estimate, since the
-// level's search may then have left out states that matter.
-pub fn Survey.departures<n, m>(self, rest: Puzzle<n, m>, piece: Cell) -> List<Children>? {
+// level's search may then have left out states that matter, or if there's no room for them.
+pub fn Survey.departures<n, m>(
+  self,
+  rest: Puzzle<n, m>,
+  piece: Cell,
+  room: Room = unlimited,
+) -> List<Children>? {
   gap = rest.terrain.number_of(piece)
   for cell, moves in rest.estimate.by_cell {
     if cell != gap and moves != @estimate.by_cell[cell] { return none }
   }
 
-  parallel.filled_by(shard_count, shard => @departures_from(shard, rest, gap))
+  share = room.share(1, shard_count)
+  parallel.filled_by(shard_count, shard => @departures_from(shard, rest, gap, share)) catch _ {
+    return none
+  }
 }
 
-fn Survey.departures_from<n, m>(self, shard: Int, rest: Puzzle<n, m>, gap: CellNumber) -> Children {
+fn Survey.departures_from<n, m>(
+  self,
+  shard: Int,
+  rest: Puzzle<n, m>,
+  gap: CellNumber,
+  room: Room,
+) -> Children {
   var children = Children {}, key = [u64(0)]
   max_extra = @shortest - 1 - @first_cost
   slots = @parts[shard].touching[gap]
-  for slot in slots {
+  for i, slot in slots {
+    if i % states_between_checks == 0 { room.check(children.bytes()) }
+
     state = rest.packing.unpack<m>([@sets[shard].word_at(slot)])
     margin = @parts[shard].margins[slot]
 
@@ -165,6 +206,7 @@ fn Survey.departures_from<n, m>(self, shard: Int, rest: Puzzle<n, m>, gap: CellN
     }
   }
 
+  room.check(children.bytes())
   children
 }
 

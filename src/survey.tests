@@ -80,3 +80,22 @@ test "a state touches each piece that someone would fall without, whatever has b
     now = if moves.is_empty() { start } else { moves[rng.below(moves.size)].1 }
   }
 }
+
+test "there's no survey, and there are no departures, without the room for them" {
+  level = scene_of("........@. .*.......* ......%... ......%... >A>B...... ####......")
+  frontier = search.search(level, Limits {}).frontier else panic("it has a solution")
+  expect Survey.of(level, frontier, Room { bytes: frontier.bytes() }) is none
+
+  survey = Survey.of(level, frontier, Room { bytes: 2 * frontier.bytes() }) else panic("it fits")
+  var refused = 0
+  for piece, thing in level.things {
+    if thing is :food | :leaf { continue }
+    rest = Puzzle.of<2, 1>(level.without(piece))
+    all = survey.departures(rest, piece) else continue
+    has_any = all.any(children => children.bytes() > 0)
+    expect (survey.departures(rest, piece, Room { bytes: 0 }) is none) == has_any
+    refused += Int(has_any)
+  }
+
+  expect refused > 0
+}

@@ -4,12 +4,13 @@
 // A meal can't be undone, so the phases can be explored in order, on all cores, and each can be
 // forgotten as soon as it's counted. But a phase has tables for all the poses that its bodies could
 // take, reachable or not. So the sweep goes only as far as its caller will pay for, and it stops at
-// a phase that's too large.
+// a phase that's too large, or that it has no room for.
 import parallel
 import ./board { Board, anchored, max_food }
 import ./grid { Cell }
-import ./phase { Entrance, Phase }
+import ./phase { Entrance, Explored, Phase }
 import ./poses { Poses, strip_size }
+import ./room { OutOfRoom, Room, unlimited }
 import ./scene { Scene }
 import ./side { Meals }
 
@@ -27,6 +28,7 @@ pub type Progress = unfinished | too_large | can_win | cannot_win
 pub type Sweep {
   pub readonly progress: Progress = :unfinished,
   pub readonly states: Int = 0,  // How many it has found so far.
+  pub readonly bytes: Int = 0,   // The memory of its poses and of the entrances that are waiting.
   board: Board,
   holds: Int,                        // How many cells can anchor a body.
   poses: Map<Int, Poses> = Map(),    // By length.
@@ -50,7 +52,10 @@ pub fn Sweep.of(level: Scene) -> Sweep? {
 }
 
 // Explores phases for as long as the sizes of all that it has explored stay within the budget.
-pub fn Sweep.advance(edit self, budget: Int) {
+pub fn Sweep.advance(edit self, budget: Int, room: Room = unlimited) {
+  // One that stops short, with phases still waiting, never says that there's no win.
+  claim if @progress is :cannot_win and old @progress is not :cannot_win { @waiting.is_empty() }
+
   while @progress is :unfinished and budget > 0 {
     phases = @next_phases()
     size = phases.sum(phase => @size_of(phase))
@@ -58,7 +63,7 @@ pub fn Sweep.advance(edit self, budget: Int) {
       @progress = if @waiting.is_empty() { :cannot_win } else { :too_large }
     } else if size <= budget - @spent {
       @spent += size
-      @explore(phases)
+      @explore(phases, room) catch _ { @progress = :too_large }
     } else {
       return
     }
@@ -97,34 +102,73 @@ fn most_shapes(length: Int) -> Int {
   if length < 2 { 1 } else { 4 * 3.pow(length - 2) }
 }
 
-fn Sweep.explore(edit self, phases: [Phase]) {
-  @add_poses(phases)
+// The phases share the room by their sizes. Any that need more are tried again, fewer at a time.
+fn Sweep.explore(edit self, phases: [Phase], room: Room) fails OutOfRoom {
+  claim @progress == old @progress or @progress is :can_win
+
+  @add_poses(phases, room)
   if @start.take() is some((a, b)) { @enter(phases[0], a, b) }
 
-  jobs =
-    phases.map(phase => (phase, @waiting.swap_remove(phase) else panic("the phase is waiting")))
-  results = parallel.map(jobs, ((phase, entrances)) => {
-    phase.explore(@board, @poses_for(phase.longer), @poses_for(phase.shorter), entrances)
-  })
-
-  for explored in take results {
-    @states += explored.states
-    for exit in take explored.exits {
-      if exit.phase.longer == 0 { @progress = :can_win }
-      @waiting.get_or_insert(exit.phase, []).push(exit)
-    }
+  spare = room.less(@bytes)
+  size = phases.sum(phase => @size_of(phase))
+  results = parallel.map(phases, phase => @explored(phase, spare.share(@size_of(phase), size)))
+  var cramped = List<Phase>()
+  for i, phase in phases {
+    if results[i] is none { cramped.push(phase) } else { @forget(phase) }
   }
+
+  for result in take results {
+    if take result is some(explored) { @record(explored) }
+  }
+
+  if cramped.is_empty() { return }
+  if phases.size == 1 { fail OutOfRoom {} }
+  for fewer in cramped.chunks(cramped.size.ceil_div(2)) { @explore(fewer, room) }
+}
+
+// Returns none if there's no room.
+fn Sweep.explored(self, phase: Phase, room: Room) -> Explored? {
+  entrances = @waiting.get(phase) else panic("the phase is waiting")
+  phase.explore(
+    @board,
+    @poses_for(phase.longer),
+    @poses_for(phase.shorter),
+    entrances,
+    room,
+  ) catch _ {
+    return none
+  }
+}
+
+fn Sweep.forget(edit self, phase: Phase) {
+  entrances = @waiting.swap_remove(phase) else panic("the phase is waiting")
+  @bytes -= entrances.sum(entrance => entrance.bytes())
+}
+
+fn Sweep.record(edit self, take explored: Explored) {
+  @states += explored.states
+  for exit in take explored.exits {
+    if exit.phase.longer == 0 { @progress = :can_win }
+    @add_entrance(exit)
+  }
+}
+
+fn Sweep.add_entrance(edit self, take entrance: Entrance) {
+  @bytes += entrance.bytes()
+  @waiting.get_or_insert(entrance.phase, []).push(entrance)
 }
 
 fn Sweep.enter(edit self, phase: Phase, a: [Cell], b: [Cell]) {
   pair = (@poses_for(a.size).pose_of(@board, a), @poses_for(b.size).pose_of(@board, b))
-  @waiting[phase] = [Entrance { phase, eater: a.size, meals: Meals { pairs: [pair] } }]
+  @add_entrance(Entrance { phase, eater: a.size, meals: Meals { pairs: [pair] } })
 }
 
-fn Sweep.add_poses(edit self, phases: [Phase]) {
+fn Sweep.add_poses(edit self, phases: [Phase], room: Room) {
   for phase in phases {
     for length in [phase.longer, phase.shorter] {
-      if not @poses.has(length) { @poses[length] = Poses.of(@board, length) }
+      if @poses.has(length) { continue }
+      @poses[length] = Poses.of(@board, length, room.less(@bytes))
+      @bytes += @poses_for(length).bytes()
     }
   }
 }

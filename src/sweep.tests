@@ -74,3 +74,24 @@ test "it drops a base whose food is eaten from under it, in any strip" {
   check_against_plain(level)
   expect finished(level).poses_for(5).strip_count() > 1
 }
+
+test "in any room, it either gives no verdict or agrees with a plain search" {
+  set_time_limit(120s)
+  level = scene_of("@#......... ##**.AB.*** ###########")
+  answer = plain_search(level)
+  var too_large = 0
+  for kilobytes in 0..=1000 by 10 {
+    var sweep = Sweep.of(level) else panic("the level is small")
+    sweep.advance(Int.max_value(), Room { bytes: 1000 * kilobytes })
+    expect sweep.bytes <= 1000 * kilobytes
+    if sweep.progress is :too_large { too_large += 1 } else { check_answer(sweep, answer) }
+  }
+
+  // Most of these have room for any one phase, but not for all that are explored together.
+  expect 2 <= too_large <= 50
+}
+
+test "it counts only its poses once no phase is waiting" {
+  sweep = finished(scene_of("@#......... ##**.AB.*** ###########"))
+  expect sweep.bytes == sweep.poses.map((_, poses) => poses.bytes()).sum()
+}
