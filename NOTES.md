@@ -1,10 +1,7 @@
 # Notes
 
 ## Open questions about the spec
-- **May one piece be slower, so that four at once stay under 8 GB?** I took it that it may. A piece that's
-  judged beside others starts again alone once it counts 1.55 GB, as it does at 5 million states. That
-  comes first only if a state takes about 7 words, as with 130 pieces of food. Such a piece is still
-  decided, but can take up to twice as long as it did with no limit, even if the run fits in 4 GB.
+None.
 
 ## What must always hold
 1. A caterpillar is always in one piece, and never overlaps itself or anything else.
@@ -16,15 +13,21 @@
 7. I'm told that a caterpillar is walled off only if no moves could bring it to a leaf.
 8. Without `--max-states`, no level takes 8 GB on up to four cores.
 9. A search that gives up never leads to "No solution" or to a needed piece.
+10. A trimmed level was itself solved, and its shortest solution takes exactly as many moves as the original's.
+11. Trimming changes nothing but pieces that aren't kept, and both caterpillars start where they did.
+12. Unless a piece was undecided, trimming the result again takes nothing away.
 
 ## Other rules
 - The same level gives the same answer on every run, on any number of cores.
 - Only a level that has a solution is checked for unnecessary pieces. A leaf is never taken away.
 - If a piece held up a caterpillar at the start, that one falls before the first move without it.
 - The 8 GB is 8,000,000,000 bytes of resident memory. What takes 4 GB with no limit is still decided.
+- One piece may be slower, so that four at once stay under 8 GB. A piece that's judged beside others starts
+  again alone once it counts 1.55 GB, as it does at 5 million states. It's still decided, but with very long
+  states it can take up to twice as long as with no limit, even if the run fits in 4 GB.
 - If there's no room for the sweep, it's dropped, and the search goes on alone for as long as it fits.
 - Food needn't be eaten. It's only a way to grow.
-- A piece of scenery is one cell of rock or bark. Pieces are taken away one at a time, so two that are
+- A piece of scenery is one cell of rock or bark. The usual check judges each piece alone, so two that are
   each unnecessary may not both be spared.
 - A wall that only blocks a shortcut is unnecessary, and the report gives the new number of moves.
 - The count of states searched, the choice among equally short solutions and what fits within
@@ -36,3 +39,10 @@
 - A piece is undecided if the search for a shorter solution gives up, even if a known one works without it.
 - A two-bit turn is the way that the body goes at that segment: up, down, left or right.
 - A scene of over 4,096 cells, in any shape, is refused, and so is a level's text of over 1 MB.
+- Any line that starts with `keep`, after its indent, is a keep line. Spaces or tabs separate its three
+  words, its numbers are plain digits, and no comment can follow them.
+- A bad keep line is refused whatever the options. A mistake in the rows is told first.
+- The count of kept pieces has each piece once, and no leaves, air or caterpillars.
+- `--trim` never looks for a longer solution than the original's, so it can decide a piece that the usual
+  check gives up on. A piece whose loss would move a caterpillar's start is left without a search.
+- `--trim` keeps a byte order mark, and bytes in a comment that aren't UTF-8.
