@@ -1,6 +1,7 @@
 // Scenes as text, with a character for each cell. A caterpillar is a letter for its head, and then
 // an arrow for each segment, which points at the segment ahead of it.
 import ./grid { Cell, Direction }
+import ./keep
 import ./scene { Caterpillar, Scene, Side, Thing, max_cells }
 
 const air: u8 = '.'
@@ -35,11 +36,9 @@ type Marks {
   arrows: Map<Cell, Direction> = Map(),
 }
 
-// Blank lines, lines that start with a semicolon and spaces around a row are ignored.
+// Blank lines, lines that start with a semicolon, keep lines and spaces around a row are ignored.
 pub fn parse(drawing: Str) -> Scene {
-  rows = drawing.lines()
-    .map(line => line.trim())
-    .filter(line => not line.is_empty() and not line.starts_with(";"))
+  rows = drawing.lines().map(line => line.trim()).filter(line => is_row(line))
   if rows.sum(row => row.size) > max_cells { fail DrawingError.too_large }
 
   var marks = Marks {}
@@ -56,6 +55,11 @@ pub fn parse(drawing: Str) -> Scene {
 
   if not marks.things.any((_, thing) => thing is :leaf) { fail DrawingError.no_leaf }
   Scene.new(Side(rows[0].size), Side(rows.size), marks.things, a, b)
+}
+
+// The line has no spaces around it.
+fn is_row(line: [u8]) -> Bool {
+  not line.is_empty() and not line.starts_with(";") and not keep.is_keep_line(line)
 }
 
 fn Marks.add(edit self, cell: Cell, symbol: u8) {

@@ -15,6 +15,12 @@ test "comments, blank lines, indents and CR LF are ignored" {
   expect draw(parse("; a title\r\n\r\n  AB@ \r\n  ###\r\n\r\n")) == "AB@\n###\n"
 }
 
+test "a keep line isn't a row, wherever it is" {
+  expect draw(parse("keep 1 1\nAB@\n  keep 2 1-3\n###\nkeep 2 2")) == "AB@\n###\n"
+  expect problem("AB@\nkeep 1 1\n##") == "row 2 isn't as wide as row 1"
+  expect parse("keep 1 1-4096\nAB@" + ".".repeat(4093)).width == 4096
+}
+
 test "each mistake in a drawing is named" {
   expect problem("") == "there's no caterpillar A"
   expect problem("A@") == "there's no caterpillar B"

@@ -6,6 +6,7 @@ import io
 import system
 import tasks
 import ./drawing
+import ./keep
 import ./report
 import ./room
 import ./scene { Scene }
@@ -45,6 +46,7 @@ fn main() -> u8 {
 
   text = read_level(options.level) catch e { return complain("{e}") }
   level = drawing.parse(text) catch e { return complain(e.message()) }
+  _ = keep.parse(text, level) catch e { return complain(e.message()) }
   exit = run(level, options) catch e {
     return if e.reason is :closed {
       Exit.reader_gone.code

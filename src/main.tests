@@ -27,6 +27,15 @@ test "a level that can't be read exits with 2" with scenarios {
   })
 }
 
+test "a bad keep line is quoted, and exits with 2" with scenarios {
+  with_level("keep 3 1-5\n>B>A@\n#####\n", () => {
+    expect run_command("{each("", "--solve-only")} level") == CommandResult {
+      exit_code: 2,
+      stderr: "caterpillars: \"keep 3 1-5\": it reaches outside the scene\n",
+    }
+  })
+}
+
 test "a level may take a megabyte with its comments, and no more" with scenarios {
   rows = "A\nB\n@\n" + ".\n".repeat(4093)
   largest = rows + ";".repeat(1_048_576 - rows.size)

@@ -1,0 +1,65 @@
+// Keep lines, which name the scenery and food that a designer would never take away.
+import ./grid { Cell }
+import ./scene { Scene }
+
+const keyword = "keep"
+
+// These count from 1, as people do, and include both ends.
+pub data Span { first: Int, last: Int }
+
+pub data Rectangle { rows: Span, columns: Span }
+
+pub table Mistake | message: Str {
+  malformed       | "expected keep ROWS COLUMNS, where each is a number or a range N-M"
+  backward        | "a range runs backward"
+  outside         | "it reaches outside the scene"
+}
+
+pub data BadLine { line: Text, mistake: Mistake }
+
+pub fn BadLine.message(self) -> Text { "\"{@line}\": {@mistake.message}" }
+
+// The line has no indent. It may be malformed, since no row could start this way.
+pub fn is_keep_line(line: [u8]) -> Bool { line.starts_with(keyword) }
+
+// Reads the keep lines in a level's text.
+pub fn parse(text: Str, level: Scene) -> List<Rectangle> {
+  var kept = List<Rectangle>()
+  for line in text.lines().map(line => line.trim()).filter(line => is_keep_line(line)) {
+    rectangle = parse_line(line, level) catch mistake { fail BadLine { line, mistake } }
+    kept.push(rectangle)
+  }
+
+  kept
+}
+
+fn parse_line(line: Str, level: Scene) -> Rectangle {
+  [first, rows, columns] = line.words().list() else fail Mistake.malformed
+  if first != keyword { fail Mistake.malformed }
+  Rectangle { rows: parse_span(rows, level.height), columns: parse_span(columns, level.width) }
+}
+
+fn parse_span(word: Str, side: Int) -> Span {
+  (from, to) = word.cut('-')
+  first = from.parse_digits(10) else fail Mistake.malformed
+  last = (to else from).parse_digits(10) else fail Mistake.malformed
+  if first > last { fail Mistake.backward }
+  if first < 1 or last > side { fail Mistake.outside }
+  Span { first, last }
+}
+
+pub fn covers(kept: [Rectangle], cell: Cell) -> Bool {
+  claim result == is_kept(kept, cell)
+
+  kept.any(rectangle => rectangle.rows.has(cell.row) and rectangle.columns.has(cell.column))
+}
+
+// A cell's row or column counts from 0.
+fn Span.has(self, index: Int) -> Bool { index < @last and @first <= index + 1 }
+
+pub spec fn is_kept(kept: [Rectangle], cell: Cell) -> Bool {
+  any rectangle in kept {
+    rectangle.rows.first <= cell.row + 1 <= rectangle.rows.last
+      and rectangle.columns.first <= cell.column + 1 <= rectangle.columns.last
+  }
+}
