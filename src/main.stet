@@ -6,7 +6,7 @@ import io
 import system
 import tasks
 import ./drawing
-import ./keep
+import ./keep { Rectangle }
 import ./report
 import ./room
 import ./scene { Scene }
@@ -46,8 +46,8 @@ fn main() -> u8 {
 
   text = read_level(options.level) catch e { return complain("{e}") }
   level = drawing.parse(text) catch e { return complain(e.message()) }
-  _ = keep.parse(text, level) catch e { return complain(e.message()) }
-  exit = run(level, options) catch e {
+  kept = keep.parse(text, level) catch e { return complain(e.message()) }
+  exit = run(level, kept, options) catch e {
     return if e.reason is :closed {
       Exit.reader_gone.code
     } else {
@@ -67,7 +67,7 @@ fn complain(message: Str) -> u8 {
   io.report(Exit.trouble.code, "caterpillars: {system.unquoted_line(message)}")
 }
 
-fn run(level: Scene, options: Options) -> Exit {
+fn run(level: Scene, kept: [Rectangle], options: Options) -> Exit {
   // A caterpillar is called walled off only if no moves could bring it to a leaf.
   claim before report.walled_off(named) {
     every who in named { level.model().is_stranded(who) }
@@ -90,14 +90,20 @@ fn run(level: Scene, options: Options) -> Exit {
 
   io.write_stdout(report.move_list(moves))
   if options.frames { io.write_stdout(report.frames(level, moves)) }
-  if options.solve_only { :solved } else { audit(level, moves.size, findings, limits) }
+  if options.solve_only { :solved } else { audit(level, kept, moves.size, findings, limits) }
 }
 
 // A piece can take a long search, so the verdicts are printed as they come.
-fn audit(level: Scene, shortest: Int, take findings: Findings, limits: Limits) -> Exit {
+fn audit(
+  level: Scene,
+  kept: [Rectangle],
+  shortest: Int,
+  take findings: Findings,
+  limits: Limits,
+) -> Exit {
   io.write_stdout(report.audit_heading)
   var verdicts = List<(Piece, Verdict)>()
-  solver.judge_each(level, findings, limits, (piece, verdict) => {
+  solver.judge_each(level, kept, findings, limits, (piece, verdict) => {
     io.write_stdout(report.verdict_line(piece, verdict, shortest))
     verdicts.push((piece, verdict))
   })

@@ -246,6 +246,40 @@ test "a level that needs all that it has isn't drawn again" with scenarios {
   })
 }
 
+test "a kept piece gets no line and no mark, and is counted last" with scenarios {
+  with_level(">B>A@\n#####\nkeep 1-2 1-3\n", () => {
+    expect run_command("level") == CommandResult {
+      stdout: """
+        The shortest solution takes 4 moves (4 states searched).
+          A: right
+          B: right right right
+
+        Solving it again without each piece of scenery or food, one at a time:
+          rock at row 2, column 4 is unnecessary
+          rock at row 2, column 5 is unnecessary
+        Pieces: 0 needed, 2 unnecessary, 0 undecided, 3 kept.
+
+        >B>A@
+        ###xx
+        x unnecessary   ! unnecessary, but changes the number of moves   ? undecided
+
+        """,
+    }
+  })
+}
+
+test "only pieces count as kept, once each, and a drawing with no mark is left out" with scenarios {
+  (lines, counts) = each(
+    ("keep 1 1-3\nkeep 2 2", "2 needed, 0 unnecessary, 0 undecided"),
+    ("keep 2 1\nkeep 1-2 1-2", "1 needed, 0 unnecessary, 0 undecided, 1 kept"),
+    ("keep 1-2 1-3", "0 needed, 0 unnecessary, 0 undecided, 2 kept"),
+  )
+  with_level("A@B\n{lines}\n#.#\n", () => {
+    result = run_command("level")
+    expect result.exit_code == 0 and result.stdout.ends_with("a time:\nPieces: {counts}.\n")
+  })
+}
+
 // Without the food there's no solution, and it takes all 16 states to show that.
 test "a piece whose search gives up is undecided, and the exit code is 3" with scenarios {
   with_level("........\n>A*...@B\n###..###\n", () => {
@@ -253,6 +287,13 @@ test "a piece whose search gives up is undecided, and the exit code is 3" with s
     expect result.exit_code == 3
     expect result.stdout.contains("  food at row 2, column 3 is undecided: the search gave up\n")
     expect result.stdout.contains("\n>A?...@B\n")
+  })
+}
+
+test "a kept piece isn't tried, so it can't be undecided" with scenarios {
+  with_level("........\n>A*...@B\n###..###\nkeep 2-3 1-8\n", () => {
+    result = run_command("--max-states 12 level")
+    expect result.exit_code == 0 and result.stdout.ends_with("0 undecided, 7 kept.\n")
   })
 }
 

@@ -64,11 +64,14 @@ pub fn verdict_line(piece: Piece, verdict: Verdict, shortest: Int) -> Text {
 }
 
 // Counts the verdicts, and marks the pieces that aren't known to be needed on a drawing.
+// Those with no verdict are kept.
 pub fn audit_summary(level: Scene, verdicts: [(Piece, Verdict)], shortest: Int) -> Text {
   needed = verdicts.count(((_, verdict)) => verdict is :needed)
   undecided = verdicts.count(((_, verdict)) => verdict is :undecided)
   unnecessary = verdicts.size - needed - undecided
-  counts = "Pieces: {needed} needed, {unnecessary} unnecessary, {undecided} undecided.\n"
+  kept = solver.pieces(level).size - verdicts.size
+  ending = if kept == 0 { "" } else { ", {kept} kept" }
+  counts = "Pieces: {needed} needed, {unnecessary} unnecessary, {undecided} undecided{ending}.\n"
   if needed == verdicts.size { return counts }
 
   overlay = verdicts.filter_map(((piece, verdict)) => (piece.cell, try mark(verdict, shortest)))

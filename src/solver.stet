@@ -1,6 +1,7 @@
 // The answers that a designer is given. The search proposes them, and the plain rules check them.
 import parallel
 import ./grid { Cell, Direction }
+import ./keep { Rectangle, is_kept }
 import ./room { assumed_cores }
 import ./scene { Move, Scene, Thing }
 import ./search { Findings, Limits, Origin, Pace }
@@ -54,10 +55,23 @@ pub fn pieces(level: Scene) -> List<Piece> {
     .sorted_by(piece => (piece.cell.row, piece.cell.column))
 }
 
-// Judges every piece, given the findings that solved the level.
+pub fn unkept_pieces(level: Scene, kept: [Rectangle]) -> List<Piece> {
+  claim every piece: Piece { result.has(piece) == is_unkept_piece(level, kept, piece) }
+
+  pieces(level).filter(piece => not keep.covers(kept, piece.cell))
+}
+
+pub spec fn is_unkept_piece(level: Scene, kept: [Rectangle], piece: Piece) -> Bool {
+  piece.thing is not :leaf
+    and level.things.get(piece.cell) == piece.thing
+    and not is_kept(kept, piece.cell)
+}
+
+// Judges every piece that isn't kept, given the findings that solved the level.
 // It tells each verdict in reading order, without waiting for any large search that comes later.
 pub fn judge_each<E>(
   level: Scene,
+  kept: [Rectangle],
   take solved: Findings,
   limits: Limits,
   tell: fn(Piece, Verdict) fails E,
@@ -68,11 +82,10 @@ pub fn judge_each<E>(
     if verdict is :unnecessary(moves) { level.without(piece.cell).is_solved_by(moves) }
   }
 
-  // No scenery or food is left out.
+  // The scenery and food that's kept is left out, and no other.
+  claim before announce(piece, _, _) { not is_kept(kept, piece.cell) }
   claim every piece: Piece {
-    if succeeds and piece.thing is not :leaf and level.things.get(piece.cell) == piece.thing {
-      announce(piece) called
-    }
+    if succeeds and is_unkept_piece(level, kept, piece) { announce(piece) called }
   }
 
   Findings { outcome, states, frontier } = take solved
@@ -86,7 +99,7 @@ pub fn judge_each<E>(
   alone = Limits { ..limits, room: limits.room.less(survey?.bytes() else 0) }
   side_by_side = Limits { ..alone, max_stored: small, room: alone.room.share(1, assumed_cores) }
   var known: List<List<Move>> = [solution]
-  all = pieces(level)
+  all = unkept_pieces(level, kept)
   for first in 0..all.size by pieces_at_once {
     invariant 1 <= known.size <= max_known
 

@@ -42,7 +42,7 @@ test "the verdicts are right and in order, whether none, some or all of the sear
 
   (states, small) = each((2, 1), (0, 8), (0, small_search))
   var told = List<Piece>()
-  judge_each(level, Findings { ..findings, states }, Limits.of(none), (piece, verdict) => {
+  judge_each(level, [], Findings { ..findings, states }, Limits.of(none), (piece, verdict) => {
     check_verdict(level, piece, verdict)
     told.push(piece)
   }, small)
@@ -54,7 +54,7 @@ test "the verdicts are right and in order, whether none, some or all of the sear
 fn checked_verdicts(level: Scene) -> List<(Verdict, Int)> {
   var checked = List<(Verdict, Int)>()
   some(:fewest_moves(shortest)) = plain_search_within(level, 2000) else return checked
-  judge_each(level, solve(level, Limits {}), Limits.of(100_000), (piece, verdict) => {
+  judge_each(level, [], solve(level, Limits {}), Limits.of(100_000), (piece, verdict) => {
     redrawn = redrawn_without(level, piece.cell)
     answer = plain_search_within(redrawn, 10_000) else return
     match answer {
@@ -131,7 +131,7 @@ test "in any room, a piece is either undecided or judged rightly" {
     findings = solve(level, Limits {})
     if findings.outcome is not :solved(_) { continue }
     for bytes in [0, 2000, 4000, 8000, 16_000] {
-      judge_each(level, findings, Limits { room: Room { bytes } }, (piece, verdict) => {
+      judge_each(level, [], findings, Limits { room: Room { bytes } }, (piece, verdict) => {
         if verdict is :undecided { undecided += 1 } else { check_verdict(level, piece, verdict) }
       })
     }
@@ -147,7 +147,7 @@ test "a piece that outgrows a core's share of the room is given all of it" {
   expect solve(level.without(food.cell), Limits { room: whole.share(1, 4) }).outcome == :gave_up
 
   var verdicts = List<Verdict>()
-  judge_each(level, solve(level, Limits {}), Limits { room: whole }, (_, verdict) => {
+  judge_each(level, [], solve(level, Limits {}), Limits { room: whole }, (_, verdict) => {
     verdicts.push(verdict)
   })
 
