@@ -186,7 +186,7 @@ fn judge(
 }
 
 // Nothing can touch a piece that has only scenery and edges around it, so it changes no move.
-fn is_buried(level: Scene, piece: Piece) -> Bool {
+pub fn is_buried(level: Scene, piece: Piece) -> Bool {
   Direction.all.all(direction => not level.is_open(piece.cell.step(direction)))
 }
 
