@@ -5,6 +5,7 @@ import ./keep
 import ./scene { Caterpillar, Scene, Side, Thing, max_cells }
 
 const air: u8 = '.'
+const byte_order_mark = "\u{feff}"
 
 pub type DrawingError =
   | too_large
@@ -88,6 +89,27 @@ fn Marks.take_body(edit self, who: Caterpillar) -> List<Cell> {
     _ = @arrows.swap_remove(last)
     body.push(last)
   }
+}
+
+// Returns a level's text with air at these cells. It's given as bytes, since a comment needn't be
+// UTF-8.
+pub fn erase(text: [u8], cells: [Cell]) -> List<u8> {
+  starts = row_starts(text)
+  var erased = text.list()
+  for cell in cells { erased[starts[cell.row] + cell.column] = air }
+  erased
+}
+
+// Where each row's first cell is in the text. Like `parse`, it skips a byte order mark.
+fn row_starts(text: [u8]) -> List<Int> {
+  var starts = List<Int>()
+  var at = if text.starts_with(byte_order_mark) { byte_order_mark.size } else { 0 }
+  for line in text[at..].split('\n') {
+    if is_row(line.trim()) { starts.push(at + line.size - line.trim_start().size) }
+    at += line.size + 1
+  }
+
+  starts
 }
 
 // Every row ends with a newline. The overlay's symbols are drawn in place of the scene's.

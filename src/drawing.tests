@@ -46,3 +46,21 @@ test "a damaged drawing is refused, or else read as it's written" {
   scene = parse(drawing) catch _ { return }
   expect draw(scene) == drawing
 }
+
+test "erasing changes just those cells, whatever is around the rows" {
+  opening = each("", "\u{feff}", "\u{feff}; ###\n")
+  indent = each("", " \t", "\r")
+  between = each("\n", " \r\n\r\n", "\n ; é#%*\nkeep 1 1\n")
+  ending = each("", "\r", "\n; ###")
+  before = "{opening}{indent}*AB@{between}{indent}#%##{ending}"
+  after = "{opening}{indent}.AB@{between}{indent}#.#.{ending}"
+  cells = [Cell { column: 3, row: 1 }, Cell { column: 0, row: 0 }, Cell { column: 1, row: 1 }]
+  expect erase(before, cells) == after.bytes
+  expect draw(parse(after)) == ".AB@\n#.#.\n"
+}
+
+test "erasing leaves a comment that isn't UTF-8 as it was" {
+  comment: List<u8> = [';', 0xe9, '#', 0xff, 0, 0xe2, '\n']
+  expect erase(concat([comment, "AB@\n###"]), [Cell { column: 1, row: 1 }])
+    == concat([comment, "AB@\n#.#"])
+}
