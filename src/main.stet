@@ -1,6 +1,7 @@
 // caterpillars [OPTIONS] [LEVEL]
 //
-// Reads a level, and prints its shortest solution and the scenery and food that it doesn't need.
+// Reads a level, and prints its shortest solution and the scenery and food that it doesn't need. Or
+// else it prints the level, trimmed of those.
 import cli
 import io
 import system
@@ -9,9 +10,10 @@ import ./drawing
 import ./keep { Rectangle }
 import ./report
 import ./room
-import ./scene { Scene }
+import ./scene { Move, Scene }
 import ./search { Findings, Limits }
 import ./solver { Piece, Verdict }
+import ./trimming
 import ./walls
 
 // This leaves the largest scene 256 bytes a cell, for comments and indents.
@@ -25,8 +27,9 @@ data Options {
   level: cli.FileOrDash?,   // the drawing, which is read from standard input if no file is named
   frames: Bool,             // draw the scene after each move
   solve_only: Bool,         // don't look for unnecessary scenery and food
+  trim: Bool,               // print the level without the scenery and food that it can spare
   max_states: StateLimit?,  // give up on a search once it has searched more than N states
-}
+} where not (trim and (frames or solve_only)), "--trim can't be used with --frames or --solve-only"
 
 Options is cli.Cli { level as "LEVEL", max_states as "--max-states N" }
 
@@ -44,10 +47,11 @@ fn main() -> u8 {
   // This stops nothing, but without it the runtime may keep gigabytes that have been freed.
   if options.max_states is none { tasks.set_process_memory_limit(room.default_bytes) }
 
-  text = read_level(options.level) catch e { return complain("{e}") }
+  source = read_level(options.level) catch e { return complain("{e}") }
+  text = source.utf8_lossy()
   level = drawing.parse(text) catch e { return complain(e.message()) }
   kept = keep.parse(text, level) catch e { return complain(e.message()) }
-  exit = run(level, kept, options) catch e {
+  exit = run(source, level, kept, options) catch e {
     return if e.reason is :closed {
       Exit.reader_gone.code
     } else {
@@ -58,16 +62,16 @@ fn main() -> u8 {
   exit.code
 }
 
-fn read_level(file: cli.FileOrDash?) -> Text {
+fn read_level(file: cli.FileOrDash?) -> List<u8> {
   reader = io.reader_or_stdin(file?.path())
-  reader.read_all(max_level_bytes).utf8_lossy()
+  reader.read_all(max_level_bytes)
 }
 
 fn complain(message: Str) -> u8 {
   io.report(Exit.trouble.code, "caterpillars: {system.unquoted_line(message)}")
 }
 
-fn run(level: Scene, kept: [Rectangle], options: Options) -> Exit {
+fn run(source: [u8], level: Scene, kept: [Rectangle], options: Options) -> Exit {
   // A caterpillar is called walled off only if no moves could bring it to a leaf.
   claim before report.walled_off(named) {
     every who in named { level.model().is_stranded(who) }
@@ -75,13 +79,18 @@ fn run(level: Scene, kept: [Rectangle], options: Options) -> Exit {
 
   walled_off = walls.walled_off(level)
   if not walled_off.is_empty() and not search.falls_out_at_start(level) {
-    io.write_stdout(report.walled_off(walled_off))
+    print_headline(report.walled_off(walled_off), options)
     return :unsolvable
   }
 
   limits = Limits.of(options.max_states)
-  findings = solver.solve(level, limits)
-  io.write_stdout(report.headline(findings))
+  var findings = solver.solve(level, limits)
+  if options.trim and findings.outcome is :solved(solution) {
+    findings.frontier = none  // Each piece's search may need all the memory.
+    return trim(source, level, kept, solution, limits)
+  }
+
+  print_headline(report.headline(findings), options)
   moves = match findings.outcome {
     :solved(moves) => moves
     :unsolvable => return :unsolvable
@@ -92,6 +101,13 @@ fn run(level: Scene, kept: [Rectangle], options: Options) -> Exit {
   if options.frames { io.write_stdout(report.frames(level, moves)) }
   if options.solve_only { :solved } else { audit(level, kept, moves.size, findings, limits) }
 }
+
+// With --trim, standard output gets nothing but a level.
+fn print_headline(line: Str, options: Options) {
+  if options.trim { print_aside(line) } else { io.write_stdout(line) }
+}
+
+fn print_aside(lines: Str) { io.print_error(lines.trim_suffix("\n")) }
 
 // A piece can take a long search, so the verdicts are printed as they come.
 fn audit(
@@ -110,4 +126,18 @@ fn audit(
 
   io.write_stdout(report.audit_summary(level, verdicts, shortest))
   if verdicts.any(((_, verdict)) => verdict is :undecided) { :undecided } else { :solved }
+}
+
+fn trim(
+  source: [u8],
+  level: Scene,
+  kept: [Rectangle],
+  solution: List<Move>,
+  limits: Limits,
+) -> Exit {
+  trimmed =
+    trimming.trim(level, kept, solution, limits, piece => print_aside(report.taken_line(piece)))
+  print_aside(report.trim_summary(trimmed))
+  io.write_stdout(trimmed.text(source))
+  if trimmed.undecided.is_empty() { :solved } else { :undecided }
 }

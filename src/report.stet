@@ -1,8 +1,9 @@
-// The wording of all that the command prints on standard output.
+// The wording of all that the command says of a level.
 import ./drawing
 import ./scene { Caterpillar, Move, Scene }
 import ./search { Findings }
 import ./solver { Piece, Verdict }
+import ./trimming { Trimmed }
 
 pub fn headline(findings: Findings) -> Text {
   states = findings.states.with_commas() + if findings.states == 1 { " state" } else { " states" }
@@ -48,11 +49,13 @@ pub fn frames(level: Scene, moves: [Move]) -> Text {
 pub const audit_heading =
   "\nSolving it again without each piece of scenery or food, one at a time:\n"
 
+const gave_up = "is undecided: the search gave up"
+
 // A piece that's needed gets no line. `shortest` is the number of moves for the level as drawn.
 pub fn verdict_line(piece: Piece, verdict: Verdict, shortest: Int) -> Text {
   finding = match verdict {
     :needed => return ""
-    :undecided => "is undecided: the search gave up"
+    :undecided => gave_up
     :unnecessary(moves) if moves.size < shortest =>
       "is unnecessary, but without it the level takes only {move_count(moves)}"
     :unnecessary(moves) if moves.size > shortest =>
@@ -60,7 +63,7 @@ pub fn verdict_line(piece: Piece, verdict: Verdict, shortest: Int) -> Text {
     :unnecessary(_) => "is unnecessary"
   }
 
-  "  {piece.thing.name} at {piece.cell.label()} {finding}\n"
+  "  {name_of(piece)} {finding}\n"
 }
 
 // Counts the verdicts, and marks the pieces that aren't known to be needed on a drawing.
@@ -86,5 +89,18 @@ fn mark(verdict: Verdict, shortest: Int) -> u8? {
     :needed => none
   }
 }
+
+pub fn taken_line(piece: Piece) -> Text { "Took away {name_of(piece)}\n" }
+
+// Names the undecided pieces, and counts them all.
+pub fn trim_summary(trimmed: Trimmed) -> Text {
+  (taken, left, undecided) = (trimmed.taken.size, trimmed.left.size, trimmed.undecided.size)
+  kept = solver.pieces(trimmed.level).size - left - undecided
+  counts = "{taken} taken away, {left} left, {kept} kept, {undecided} undecided"
+  lines = trimmed.undecided.map(piece => "{name_of(piece)} {gave_up}\n").join("")
+  "{lines}Pieces: {counts}. It still takes {move_count(trimmed.solution)}.\n"
+}
+
+fn name_of(piece: Piece) -> Text { "{piece.thing.name} at {piece.cell.label()}" }
 
 fn move_count(moves: [Move]) -> Text { moves.size.with_noun("move", "moves") }
