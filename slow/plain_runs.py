@@ -1,6 +1,6 @@
 #!/usr/bin/env python3
-# Runs the built program, $PROGRAM, with no options, on drawn levels that fill memory in each way
-# that it can. None may take 8 GB, and those that fit in 4 GB have to be decided.
+# Runs the built program, $PROGRAM, with no --max-states, on drawn levels that fill memory in each
+# way that it can. None may take 8 GB, and those that fit in 4 GB have to be decided.
 import pathlib
 import random
 import sys
@@ -40,6 +40,15 @@ def draw_bridge(store):
     return with_store(pantry + ["A......@#" + ">>>>>>>>B@".ljust(55, "."), "#" * 64], store)
 
 
+# They go down a long tunnel. Without the one rock that isn't kept, they could get into a larder,
+# whose own leaf looks nearer but is out of reach.
+def draw_tunnel():
+    larder = ["." * 15 + "@"] + ["." * 16] * 33 + ["..*..*..*..*..*.", ".*..*..*..*..*.."] * 2
+    rows = [row + "#" * 84 for row in larder]
+    rows += [".*.*.*.*.*.*.*.*#" + "AB".ljust(82, ".") + "@", "#" * 100]
+    return "\n".join(rows + ["keep 1-38 1-100", "keep 39 1-16", "keep 40 1-100"])
+
+
 # Width, height, bark, food, lengths and store.
 TOO_LARGE = {
     "states of one word": (32, 10, 8, 0, (14, 5)),
@@ -68,6 +77,8 @@ for seed, (name, kind) in enumerate(TOO_LARGE.items()):
 
 for store in [3, 56]:
     check_plain_run("pieces side by side", draw_bridge(store), GAVE_UP, " 6 undecided.")
+
+check_plain_run("trimming", draw_tunnel(), GAVE_UP, draw_tunnel(), options=["--trim"])
 
 # Where it gives up doesn't depend on the number of cores.
 drawing = draw_level(0, *TOO_LARGE["a sweep of many meals"])

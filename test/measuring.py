@@ -41,9 +41,9 @@ def resident_mb(pid):
     return pages * os.sysconf("SC_PAGE_SIZE") >> 20
 
 
-# Runs a level with no options. It has to stay under 8 GB, and print `expected`. Returns the output.
-def check_plain_run(name, drawing, expected_code, expected, cores=4):
-    exit_code, output, peak = measure(drawing, [], cores)
+# Runs a level with no --max-states. It has to stay under 8 GB, and print `expected`. Returns the output.
+def check_plain_run(name, drawing, expected_code, expected, cores=4, options=()):
+    exit_code, output, peak = measure(drawing, options, cores)
     print(f"{name}: {peak} MB", flush=True)
     if peak >= MOST_MB:
         sys.exit(f"{name} took {peak} MB, and has to stay under {MOST_MB}")

@@ -19,6 +19,8 @@ CASES = [
     ("forest", ["--max-states", "1000000"], 3, "Undecided: gave up after 1,0", 110),
     # Many pieces are judged side by side.
     ("detour", [], 0, "The shortest solution takes 67 moves", 350),
+    # Many searches follow one another.
+    ("detour", ["--trim"], 0, "; The solution goes a long way around", 350),
 ]
 
 # README.md allows about 125 bytes for each state of one or two words.
@@ -55,6 +57,12 @@ for name, options, expected_code, headline, limit in CASES:
         sys.exit(f"{name} exited with {exit_code}, and printed:\n{output}")
     if peak > limit:
         sys.exit(f"{name} took {peak} MB, and may take only {limit}")
+
+# The level's own search takes 90 MB, and has to be freed before a trim makes another as large.
+all_but_one = "keep 1-10 1-19\nkeep 11 1-18\nkeep 12 1-19\n"
+exit_code, _, peak = measure((LEVELS / "detour.txt").read_text() + all_but_one, ["--trim"])
+if exit_code != 0 or peak > 150:
+    sys.exit(f"trimming one piece exited with {exit_code}, and took {peak} MB")
 
 # A large file that was named by mistake is refused without being read to its end.
 with tempfile.NamedTemporaryFile("w") as mistake:
