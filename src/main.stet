@@ -135,6 +135,15 @@ fn trim(
   solution: List<Move>,
   limits: Limits,
 ) -> Exit {
+  proved require level.is_solved_by(solution)
+
+  // What's printed is the text of a faithful trim.
+  claim before io.write_stdout(text) {
+    any trimming.Trimmed.text(trimmed, _) returned _ {
+      trimming.reads_as(text, trimmed.level) and trimmed.is_faithful_to(level, kept, solution.size)
+    }
+  }
+
   trimmed =
     trimming.trim(level, kept, solution, limits, piece => print_aside(report.taken_line(piece)))
   print_aside(report.trim_summary(trimmed))
