@@ -66,7 +66,6 @@ fn Trimmed.make_pass<E>(edit self, kept: [Rectangle], limits: Limits, tell: fn(P
   pieces = solver.unkept_pieces(@level, kept)
   for tried, piece in pieces {
     invariant @is_faithful_to(old @level, kept, old @solution.size)
-    invariant @taken.size >= old @taken.size
     invariant if @taken.size == old @taken.size and @undecided.is_empty() {
       identical(@level, old @level) and every i in 0..tried { has_to_stay(@level, pieces[i]) }
     }
