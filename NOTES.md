@@ -1,7 +1,11 @@
 # Notes
 
 ## Open questions about the spec
-None.
+- Is air "spare" if the puzzle depends on it? I took it not to be, since rules 10 to 12 outrank the ticket
+  for `--crop`. So some bare margin stays: a row or column without which the level would take more moves or
+  have no solution, or without which a second trim would take a piece. That happens to a wall whose shortcut
+  ran through the margin. The other way to keep rule 12 is to cut and then take the wall too, but cropping
+  is to cut nothing but air.
 
 ## What must always hold
 1. A caterpillar is always in one piece, and never overlaps itself or anything else.
@@ -16,6 +20,9 @@ None.
 10. A trimmed level was itself solved, and its shortest solution takes exactly as many moves as the original's.
 11. Trimming changes nothing but pieces that aren't kept, and both caterpillars start where they did.
 12. Unless a piece was undecided, trimming the result again takes nothing away.
+13. Cropping cuts nothing but air at the edges. Rules 10 to 12 hold of the cropped level too.
+14. After cropping, each keep line names the same cells as before.
+15. Without `--crop`, nothing is cut, and no answer mentions it.
 
 ## Other rules
 - The same level gives the same answer on every run, on any number of cores.
@@ -46,3 +53,9 @@ None.
 - `--trim` never looks for a longer solution than the original's, so it can decide a piece that the usual
   check gives up on. A piece whose loss would move a caterpillar's start is left without a search.
 - `--trim` keeps a byte order mark, and bytes in a comment that aren't UTF-8.
+- `--crop` visits each side once, and stops there at the first row or column that has to stay. Another
+  solution of as many moves will do, so an earlier side can go at the cost of a later one.
+- If a search for a cut gives up, that row or column stays, and is named as undecided before the count and
+  any undecided pieces. The other sides are still cropped, the level is printed, and the exit code is 3.
+- If a piece was undecided, rule 12 promises nothing, so no margin is left for its sake.
+- A keep line's number that doesn't change stays as it's written. One that changes loses any leading zeros.
