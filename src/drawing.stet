@@ -1,6 +1,6 @@
 // Scenes as text, with a character for each cell. A caterpillar is a letter for its head, and then
 // an arrow for each segment, which points at the segment ahead of it.
-import ./grid { Cell, Direction }
+import ./grid { Cell, Direction, Margin }
 import ./keep
 import ./scene { Caterpillar, Scene, Side, Thing, max_cells }
 
@@ -100,10 +100,41 @@ pub fn erase(text: [u8], cells: [Cell]) -> List<u8> {
   erased
 }
 
-// Where each row's first cell is in the text. Like `parse`, it skips a byte order mark.
+// Returns a level's text without these rows and columns, and with its keep lines renumbered.
+pub fn crop(text: [u8], margin: Margin) -> List<u8> {
+  height = row_starts(text).size
+  var at = first_line_start(text), row = 0
+  var cropped = text[..at].list()
+  while at < text.size {
+    line = text[at..min(at + text[at..].find_or_end('\n') + 1, text.size)]
+    at += line.size
+    if is_row(line.trim()) {
+      if margin.top <= row < height - margin.bottom { cropped.append(crop_row(line, margin)) }
+      row += 1
+    } else if keep.is_keep_line(line.trim()) {
+      cropped.append(keep.renumber(line, margin))
+    } else {
+      cropped.extend(line)
+    }
+  }
+
+  cropped
+}
+
+fn crop_row(line: [u8], margin: Margin) -> List<u8> {
+  (start, end) = (line.size - line.trim_start().size, line.trim_end().size)
+  concat([line[..start], line[start + margin.left..end - margin.right], line[end..]])
+}
+
+// Like `parse`, this skips a byte order mark.
+fn first_line_start(text: [u8]) -> Int {
+  if text.starts_with(byte_order_mark) { byte_order_mark.size } else { 0 }
+}
+
+// Where each row's first cell is in the text.
 fn row_starts(text: [u8]) -> List<Int> {
   var starts = List<Int>()
-  var at = if text.starts_with(byte_order_mark) { byte_order_mark.size } else { 0 }
+  var at = first_line_start(text)
   for line in text[at..].split('\n') {
     if is_row(line.trim()) { starts.push(at + line.size - line.trim_start().size) }
     at += line.size + 1

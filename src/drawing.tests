@@ -64,3 +64,23 @@ test "erasing leaves a comment that isn't UTF-8 as it was" {
   expect erase(concat([comment, "AB@\n###"]), [Cell { column: 1, row: 1 }])
     == concat([comment, "AB@\n#.#"])
 }
+
+test "a cut row goes with its whole line, a cut column goes from each row, and the rest stays" {
+  opening = each("", "\u{feff}", "\u{feff}; ... 12\n")
+  indent = each("", " \t", "\r")
+  newline = each("\n", " \r\n")
+  between = each("", "\r\n \n ; é keep 2 2\n")
+  (bare, last) = ("{indent}......{newline}", each("......", " ......\r", "......\n"))
+  rows = "{indent}.AB@..{newline}{between}{indent}.#.#..{newline}"
+  before = "{opening}{bare}{between}{bare}{rows}{last}"
+  after = "{opening}{between}{indent}AB@{newline}{between}{indent}#.#{newline}"
+  expect crop(before, Margin { top: 2, bottom: 1, left: 1, right: 2 }) == after.bytes
+  expect crop(before, Margin {}) == before.bytes
+}
+
+test "cropping renumbers keep lines wherever they are, and leaves a comment that isn't UTF-8" {
+  comment: List<u8> = [';', 0xe9, '2', 0xff, 0, 0xe2, '\n']
+  before = concat(["\u{feff}keep 2 2\n....\n", comment, ".AB@\n keep 3 2-4\n.###\nkeep 2-3 4"])
+  after = concat(["\u{feff}keep 1 1\n", comment, "AB@\n keep 2 1-3\n###\nkeep 1-2 3"])
+  expect crop(before, Margin { top: 1, left: 1 }) == after
+}

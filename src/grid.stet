@@ -21,3 +21,6 @@ pub fn Cell.direction_to(self, other: Cell) -> Direction? {
 
 // People count rows and columns from 1.
 pub fn Cell.label(self) -> Text { "row {@row + 1}, column {@column + 1}" }
+
+// How many rows or columns there are along each edge of a scene.
+pub data Margin { top: Size = 0, bottom: Size = 0, left: Size = 0, right: Size = 0 }

@@ -1,8 +1,9 @@
 // Keep lines, which name the scenery and food that a designer would never take away.
-import ./grid { Cell }
+import ./grid { Cell, Margin }
 import ./scene { Scene }
 
 const keyword = "keep"
+const digits = ascii_set("0123456789")
 
 // These count from 1, as people do, and include both ends.
 pub data Span { first: Int, last: Int }
@@ -46,6 +47,25 @@ fn parse_span(word: Str, side: Int) -> Span {
   if first > last { fail Mistake.backward }
   if first < 1 or last > side { fail Mistake.outside }
   Span { first, last }
+}
+
+// Rewrites a keep line that `parse` accepts, to name the same cells once the margin is cut.
+pub fn renumber(line: [u8], margin: Margin) -> List<u8> {
+  var renumbered = List<u8>(), at = 0, cut = margin.top
+  while line[at..].find_in(digits) is some(gap) {
+    start = at + gap
+    end = line.skip(start, digits)
+    number = line[start..end].parse_digits(10) else panic("the line was parsed")
+    renumbered.extend(line[at..start])
+    if cut == 0 { renumbered.extend(line[start..end]) } else { renumbered.extend("{number - cut}") }
+
+    // Unless a range goes on, the next number is a column.
+    if line.get(end) != '-' { cut = margin.left }
+    at = end
+  }
+
+  renumbered.extend(line[at..])
+  renumbered
 }
 
 pub fn covers(kept: [Rectangle], cell: Cell) -> Bool {

@@ -62,3 +62,17 @@ test "a rectangle can't reach outside the scene" {
   line = each("keep 0 1", "keep 1 0-1", "keep 4 1", "keep 1-4 1", "keep 1 6", "keep 1 5-6")
   expect problem(line) == "\"{line}\": it reaches outside the scene"
 }
+
+test "renumbering changes only the numbers, and a range stays a range" {
+  (before, after) = each(
+    ("keep 7 2-5", "keep 5 1-4"),
+    ("keep 3-12 10", "keep 1-10 9"),
+    (" \tkeep  11-11\t100-101 \r\n", " \tkeep  9-9\t99-100 \r\n"),
+  )
+  expect renumber(before, Margin { top: 2, bottom: 5, left: 1, right: 7 }) == after.bytes
+}
+
+test "a number that doesn't change stays as it's written" {
+  expect renumber("keep 03-04 007", Margin { top: 2 }) == "keep 1-2 007".bytes
+  expect renumber("keep 03-04 007", Margin { left: 2 }) == "keep 03-04 5".bytes
+}
