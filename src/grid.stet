@@ -24,3 +24,19 @@ pub fn Cell.label(self) -> Text { "row {@row + 1}, column {@column + 1}" }
 
 // How many rows or columns there are along each edge of a scene.
 pub data Margin { top: Size = 0, bottom: Size = 0, left: Size = 0, right: Size = 0 }
+
+pub type Edge = top | bottom | left | right
+
+pub fn Margin.widened(self, edge: Edge) -> Margin {
+  match edge {
+    :top => Margin { ..self, top: @top + 1 }
+    :bottom => Margin { ..self, bottom: @bottom + 1 }
+    :left => Margin { ..self, left: @left + 1 }
+    :right => Margin { ..self, right: @right + 1 }
+  }
+}
+
+// Where this cell is once the margin has been cut off.
+pub fn Cell.cropped(self, margin: Margin) -> Cell {
+  Cell { column: @column - margin.left, row: @row - margin.top }
+}

@@ -77,6 +77,15 @@ pub fn covers(kept: [Rectangle], cell: Cell) -> Bool {
 // A cell's row or column counts from 0.
 fn Span.has(self, index: Int) -> Bool { index < @last and @first <= index + 1 }
 
+pub fn reaches(kept: [Rectangle], margin: Margin, level: Scene) -> Bool {
+  kept.any(rectangle => {
+    rectangle.rows.first <= margin.top
+      or rectangle.rows.last > level.height - margin.bottom
+      or rectangle.columns.first <= margin.left
+      or rectangle.columns.last > level.width - margin.right
+  })
+}
+
 pub spec fn is_kept(kept: [Rectangle], cell: Cell) -> Bool {
   any rectangle in kept {
     rectangle.rows.first <= cell.row + 1 <= rectangle.rows.last

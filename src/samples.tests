@@ -7,6 +7,13 @@ import ./scene { Caterpillar, Move, Scene, Side, Thing }
 // Reads a drawing whose rows are separated by spaces.
 pub fn scene_of(rows: Str) -> Scene { drawing.parse(rows.replace(" ", "\n")) }
 
+pub fn rows_of(level: Scene) -> Text { drawing.draw(level).trim().replace("\n", " ") }
+
+pub fn start_of(level: Scene) -> (List<Cell>, List<Cell>)? {
+  start = level.settled() catch _ { return none }
+  (start.body(:a).list(), start.body(:b).list())
+}
+
 // What a random level has besides its scenery. With no leaf, a search has to count every state.
 pub data Mix {
   leaves: Size = 1,

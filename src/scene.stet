@@ -1,7 +1,7 @@
 // A scene of the puzzle: its scenery, its food and its two caterpillars.
 part rules
 
-import ./grid { Cell, Direction }
+import ./grid { Cell, Direction, Margin }
 import ./model { Model, Spot }
 
 // The size of the largest bitboard.
@@ -90,6 +90,19 @@ pub fn Scene.without(self, place: Cell) -> Scene {
   var rest = self
   _ = rest.things.swap_remove(place)
   rest
+}
+
+// Returns the scene without its margin, or none if that holds anything but air.
+pub fn Scene.cropped(self, margin: Margin) -> Scene? {
+  width = try Side.of(@width - margin.left - margin.right)
+  height = try Side.of(@height - margin.top - margin.bottom)
+  a = @a.map(cell => cell.cropped(margin))
+  b = @b.map(cell => cell.cropped(margin))
+  var things = Map<Cell, Thing>()
+  for cell, thing in @things { things[cell.cropped(margin)] = thing }
+
+  if not is_within(things.keys() + a + b, width, height) { return none }
+  Scene { width, height, things, a, b }
 }
 
 fn is_connected(body: [Cell]) -> Bool {

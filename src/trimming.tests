@@ -2,7 +2,7 @@ import ./drawing
 import ./grid { Cell }
 import ./keep { Span }
 import ./room { Room }
-import ./samples { Kind, plain_search, plain_search_within, random_level, scene_of }
+import ./samples { Kind, plain_search, plain_search_within, random_level, rows_of, scene_of, start_of }
 
 fn trimmed_within(level: Scene, limits: Limits, kept: [Rectangle] = []) -> Trimmed {
   :solved(solution) = solver.solve(level, Limits {}).outcome else panic("it has a solution")
@@ -12,15 +12,8 @@ fn trimmed_within(level: Scene, limits: Limits, kept: [Rectangle] = []) -> Trimm
   trimmed
 }
 
-fn rows_of(level: Scene) -> Text { drawing.draw(level).trim().replace("\n", " ") }
-
 fn places(pieces: [Piece]) -> List<(Int, Int)> {
   pieces.map(piece => (piece.cell.row + 1, piece.cell.column + 1))
-}
-
-fn start_of(level: Scene) -> (List<Cell>, List<Cell>)? {
-  start = level.settled() catch _ { return none }
-  (start.body(:a).list(), start.body(:b).list())
 }
 
 // Trims as a designer would, by changing the drawing and solving it afresh with the plain search.

@@ -1,0 +1,56 @@
+// Cuts bare rows and columns from the edges of a trimmed level, for as long as it takes as many
+// moves. Air is room to crawl and fall in, so a level may need some of its margin.
+import ./grid { Edge, Margin }
+import ./keep { Rectangle }
+import ./scene { Move, Scene }
+import ./search { Limits, Outcome }
+import ./solver
+import ./trimming { Trimmed }
+
+pub data Cropped {
+  level: Scene,
+  solution: List<Move>,
+  margin: Margin = Margin {},  // This is what was cut.
+  undecided: List<Edge> = [],  // At these, a search gave up on the next row or column.
+}
+
+type Fate = goes(Cropped) | stays | undecided
+
+pub fn crop(trimmed: Trimmed, kept: [Rectangle], limits: Limits) -> Cropped {
+  var cropped = Cropped { level: trimmed.level, solution: trimmed.solution }
+  for edge in Edge.all {
+    loop {
+      match cropped.cut(edge, trimmed.level, kept, limits) {
+        :goes(smaller) => cropped = smaller
+        :stays => break
+        :undecided => {
+          cropped.undecided.push(edge)
+          break
+        }
+      }
+    }
+  }
+
+  cropped
+}
+
+// Tries the next row or column at this edge. `whole` is the level before anything was cut.
+fn Cropped.cut(self, edge: Edge, whole: Scene, kept: [Rectangle], limits: Limits) -> Fate {
+  margin = @margin.widened(edge)
+  if keep.reaches(kept, margin, whole) { return :stays }
+  level = whole.cropped(margin) else return :stays
+
+  // A cut only takes moves away, so there's no shorter solution to look for.
+  no_longer = Limits { ..limits, max_moves: @solution.size }
+  match solve_again(level, @solution, no_longer) {
+    :solved(solution) if solution.size == @solution.size =>
+      :goes(Cropped { ..self, level, solution, margin })
+    :solved(_) | :unsolvable => :stays
+    :gave_up => :undecided
+  }
+}
+
+// Searches only if the known moves no longer work.
+fn solve_again(level: Scene, known: List<Move>, limits: Limits) -> Outcome {
+  if level.is_solved_by(known) { :solved(known) } else { solver.solve(level, limits).outcome }
+}
