@@ -5,11 +5,12 @@ import ./keep { Rectangle }
 import ./scene { Move, Scene }
 import ./search { Limits, Outcome }
 import ./solver
-import ./trimming { Trimmed }
+import ./trimming { Shortcut, Trimmed }
 
 pub data Cropped {
   level: Scene,
   solution: List<Move>,
+  shortcuts: List<Shortcut>,   // Their pieces have the rows and columns of the whole level.
   margin: Margin = Margin {},  // This is what was cut.
   undecided: List<Edge> = [],  // At these, a search gave up on the next row or column.
 }
@@ -17,7 +18,9 @@ pub data Cropped {
 type Fate = goes(Cropped) | stays | undecided
 
 pub fn crop(trimmed: Trimmed, kept: [Rectangle], limits: Limits) -> Cropped {
-  var cropped = Cropped { level: trimmed.level, solution: trimmed.solution }
+  // If a piece is undecided, a second trim might take something anyway.
+  shortcuts: List<Shortcut> = if trimmed.undecided.is_empty() { trimmed.shortcuts } else { [] }
+  var cropped = Cropped { level: trimmed.level, solution: trimmed.solution, shortcuts }
   for edge in Edge.all {
     loop {
       match cropped.cut(edge, trimmed.level, kept, limits) {
@@ -42,12 +45,26 @@ fn Cropped.cut(self, edge: Edge, whole: Scene, kept: [Rectangle], limits: Limits
 
   // A cut only takes moves away, so there's no shorter solution to look for.
   no_longer = Limits { ..limits, max_moves: @solution.size }
-  match solve_again(level, @solution, no_longer) {
-    :solved(solution) if solution.size == @solution.size =>
-      :goes(Cropped { ..self, level, solution, margin })
-    :solved(_) | :unsolvable => :stays
-    :gave_up => :undecided
+  solution = match solve_again(level, @solution, no_longer) {
+    :solved(moves) if moves.size == @solution.size => moves
+    :solved(_) | :unsolvable => return :stays
+    :gave_up => return :undecided
   }
+
+  // The cut mustn't leave a piece for a second trim to take. Only one that blocks a shortcut could
+  // become spare, as the level without it gets longer.
+  var shortcuts = List<Shortcut>()
+  for shortcut in @shortcuts {
+    rest = level.without(shortcut.piece.cell.cropped(margin))
+    match solve_again(rest, shortcut.moves, no_longer) {
+      :solved(moves) if moves.size == solution.size => return :stays
+      :solved(moves) => shortcuts.push(Shortcut { ..shortcut, moves })
+      :unsolvable => {}
+      :gave_up => return :undecided
+    }
+  }
+
+  :goes(Cropped { ..self, level, solution, shortcuts, margin })
 }
 
 // Searches only if the known moves no longer work.

@@ -1,5 +1,8 @@
 import ./drawing
-import ./samples { Kind, plain_search_within, random_level, rows_of, scene_of }
+import ./room { Room }
+import ./samples {
+  Kind, plain_search, plain_search_within, random_level, rows_of, scene_of, start_of,
+}
 
 fn trimmed_of(level: Scene, kept: [Rectangle]) -> Trimmed {
   :solved(solution) = solver.solve(level, Limits {}).outcome else panic("it has a solution")
@@ -40,6 +43,28 @@ test "a row that a caterpillar hangs into at the start stays" {
   expect cropped_rows(">A@B ^..# ^#.. .... ....") == ">A@B ^..# ^#.. ...."
 }
 
+// Without the first bark, there's a shorter way that goes through the top row.
+const walled = "........ ..B.%>A. ..@..%.. ........ ........"
+
+test "a row stays if a second trim would take a piece without it" {
+  expect cropped_rows(walled) == "..... B.%>A @..%."
+  expect trimmed_of(scene_of("B.%>A @..%. ....."), []).taken.size == 1
+}
+
+test "a cut may spoil a shortcut, if that makes its piece needed" {
+  level = scene_of("...... .A.B.. .>>^.. ..@#.. ......")
+  expect trimmed_of(level, []).shortcuts.size == 1
+  expect checked_crops([level]).map(cropped => cropped.shortcuts.size) == [0]
+}
+
+test "no row stays for the sake of a kept piece, or if a piece was undecided" {
+  expect cropped_rows(walled, "keep 2 5") == "B.%>A @..%. ....."
+
+  var trimmed = trimmed_of(scene_of(walled), [])
+  trimmed.undecided.push(trimmed.left.remove(1))
+  expect rows_of(crop(trimmed, [], Limits {}).level) == "B.%>A @..%. ....."
+}
+
 // Cuts the outermost row or column from a drawing, if it's all air.
 fn without_edge(rows: [Text], edge: Edge) -> List<Text>? {
   rest: List<Text> = match edge {
@@ -52,6 +77,18 @@ fn without_edge(rows: [Text], edge: Edge) -> List<Text>? {
   if rest.join("").replace(".", "") == rows.join("").replace(".", "") { rest } else { none }
 }
 
+fn has_a_spare_piece(level: Scene) -> Bool? {
+  answer = plain_search(level)
+  for piece in solver.pieces(level) {
+    rest = level.without(piece.cell)
+    if start_of(rest) == start_of(level) and (try plain_search_within(rest, 5000)) == answer {
+      return true
+    }
+  }
+
+  false
+}
+
 // Crops as a designer would, by cutting the drawing and solving it afresh with the plain search.
 // Returns none if that would take too long.
 fn plain_crop(level: Scene) -> Text? {
@@ -59,7 +96,11 @@ fn plain_crop(level: Scene) -> Text? {
   var rows: List<Text> = drawing.draw(level).lines().map(row => "{row}")
   for edge in [Edge.top, Edge.bottom, Edge.left, Edge.right] {
     while without_edge(rows, edge) is some(rest) {
-      if (try plain_search_within(scene_of(rest.join(" ")), 5000)) != answer { break }
+      redrawn = scene_of(rest.join(" "))
+      if (try plain_search_within(redrawn, 5000)) != answer or (try has_a_spare_piece(redrawn)) {
+        break
+      }
+
       rows = rest
     }
   }
@@ -89,13 +130,14 @@ fn checked_crops(levels: [Scene]) -> List<Cropped> {
     rows = plain_crop(trimmed.level) else continue
     cropped = crop(trimmed, [], Limits.of(none))
     expect rows_of(cropped.level) == rows and cropped.undecided == []
+    expect trimmed_of(cropped.level, []).taken == []
     checked.push(cropped)
   }
 
   checked
 }
 
-test "the same rows and columns go as in a plain crop" {
+test "the same rows and columns go as in a plain crop, and a second trim takes nothing" {
   set_time_limit(120s)
   crops = checked_crops(small_levels(300))
   expect crops.size >= 60
@@ -110,4 +152,34 @@ test "it agrees with a plain crop on larger levels, with several leaves and much
   set_time_limit(120s)
   kind = each(Kind.all.filter(kind => kind.leaves > 0))
   expect checked_crops(solved_with_margins(kind.levels(10))).size >= 1
+}
+
+// In each, cutting all that the solution can spare would leave a piece for a second trim.
+test "it agrees with a plain crop where shortcuts run through the margin" {
+  rows = each(
+    walled,
+    "....... ....... ..A<.%. ..B<... ...%@.. .......",
+    "....... .B#>A.. .@#%... ....... .......",
+    "...... ...... ..A>B. .*#... .@.%#. ......",
+    "...... ...A<. .%>B.. .@%#.. ......",
+    "...... .>>B.. ..%%A. ...... ..@.%. ......",
+    "........ ...#A<.. ...@>B.. ...%%... ........",
+  )
+  expect checked_crops([scene_of(rows)]).size == 1
+}
+
+test "within any limit, the level is as long and as bare of pieces, and is cropped in full unless it says so" {
+  set_time_limit(120s)
+  limits = each(Limits.of(1), Limits.of(12), Limits { room: Room { bytes: 4000 } })
+  var undecided = 0
+  for level in small_levels(100) + [scene_of(walled)] {
+    trimmed = trimmed_of(level, [])
+    cropped = crop(trimmed, [], limits)
+    expect plain_search(cropped.level) == plain_search(level)
+    expect trimmed_of(cropped.level, []).taken == []
+    if cropped.undecided.is_empty() { expect cropped.margin == crop(trimmed, [], Limits {}).margin }
+    undecided += cropped.undecided.size
+  }
+
+  expect undecided > 0
 }

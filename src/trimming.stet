@@ -15,10 +15,14 @@ pub data Trimmed {
   taken: List<Piece> = [],
   left: List<Piece> = [],
   undecided: List<Piece> = [],
+  shortcuts: List<Shortcut> = [],
 }
 
+// A piece that's left only because these moves, which are too few, solve the level without it.
+pub data Shortcut { piece: Piece, moves: List<Move> }
+
 // A piece that goes comes with the level without it, and a shortest solution of that.
-type Fate = goes(Scene, List<Move>) | stays | undecided
+type Fate = goes(Scene, List<Move>) | stays(shortcut: List<Move>?) | undecided
 
 // `solution` is a shortest one. It tells each piece as it's taken away.
 pub fn trim<E>(
@@ -63,6 +67,7 @@ fn Trimmed.make_pass<E>(edit self, kept: [Rectangle], limits: Limits, tell: fn(P
 
   @left.clear()
   @undecided.clear()
+  @shortcuts.clear()
   pieces = solver.unkept_pieces(@level, kept)
   for tried, piece in pieces {
     invariant @is_faithful_to(old @level, kept, old @solution.size)
@@ -76,7 +81,10 @@ fn Trimmed.make_pass<E>(edit self, kept: [Rectangle], limits: Limits, tell: fn(P
         @taken.push(piece)
         tell(piece)
       }
-      :stays => @left.push(piece)
+      :stays(shortcut) => {
+        @left.push(piece)
+        if shortcut is some(moves) { @shortcuts.push(Shortcut { piece, moves }) }
+      }
       :undecided => @undecided.push(piece)
     }
   }
@@ -103,7 +111,8 @@ fn fate_of(level: Scene, piece: Piece, solution: List<Move>, limits: Limits) -> 
 
   // Unless the start would move, it stays only if a search without it found another number of
   // moves, or looked for as many and found none. So giving up never decides it.
-  claim if result is :stays and have_one_start(level.model(), level.without(piece.cell).model()) {
+  claim if result is :stays(_)
+      and have_one_start(level.model(), level.without(piece.cell).model()) {
     any solver.solve(searched, asked, _, _) returned found {
       identical(searched, level.without(piece.cell))
         and ((found.outcome is :solved(moves) and moves.size != solution.size)
@@ -112,7 +121,7 @@ fn fate_of(level: Scene, piece: Piece, solution: List<Move>, limits: Limits) -> 
   }
 
   rest = level.without(piece.cell)
-  if not start_alike(level, rest) { return :stays }
+  if not start_alike(level, rest) { return :stays(none) }
 
   still_works = rest.is_solved_by(solution)
   if still_works and solver.is_buried(level, piece) { return :goes(rest, solution) }
@@ -120,8 +129,8 @@ fn fate_of(level: Scene, piece: Piece, solution: List<Move>, limits: Limits) -> 
   // A longer solution is no better than none, so the search needn't look for one.
   max_moves = if still_works { solution.size - 1 } else { solution.size }
   match solver.solve(rest, Limits { ..limits, max_moves }).outcome {
-    :solved(moves) => if moves.size == solution.size { :goes(rest, moves) } else { :stays }
-    :unsolvable => if still_works { :goes(rest, solution) } else { :stays }
+    :solved(moves) => if moves.size == solution.size { :goes(rest, moves) } else { :stays(moves) }
+    :unsolvable => if still_works { :goes(rest, solution) } else { :stays(none) }
     :gave_up => :undecided
   }
 }
@@ -171,5 +180,7 @@ spec fn have_one_start(one: Model, other: Model) -> Bool {
 }
 
 spec fn has_to_stay(level: Scene, piece: Piece) -> Bool {
-  any fate_of(tried, without, _, _) returned :stays { identical(tried, level) and without == piece }
+  any fate_of(tried, without, _, _) returned :stays(_) {
+    identical(tried, level) and without == piece
+  }
 }

@@ -2,7 +2,9 @@ import ./drawing
 import ./grid { Cell }
 import ./keep { Span }
 import ./room { Room }
-import ./samples { Kind, plain_search, plain_search_within, random_level, rows_of, scene_of, start_of }
+import ./samples {
+  Kind, plain_search, plain_search_within, random_level, rows_of, scene_of, start_of,
+}
 
 fn trimmed_within(level: Scene, limits: Limits, kept: [Rectangle] = []) -> Trimmed {
   :solved(solution) = solver.solve(level, Limits {}).outcome else panic("it has a solution")
