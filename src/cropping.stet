@@ -1,5 +1,6 @@
 // Cuts bare rows and columns from the edges of a trimmed level, for as long as it takes as many
 // moves. Air is room to crawl and fall in, so a level may need some of its margin.
+import ./drawing
 import ./grid { Edge, Margin }
 import ./keep { Rectangle }
 import ./scene { Move, Scene }
@@ -70,4 +71,19 @@ fn Cropped.cut(self, edge: Edge, whole: Scene, kept: [Rectangle], limits: Limits
 // Searches only if the known moves no longer work.
 fn solve_again(level: Scene, known: List<Move>, limits: Limits) -> Outcome {
   if level.is_solved_by(known) { :solved(known) } else { solver.solve(level, limits).outcome }
+}
+
+// Returns the trimmed level's text without what was cut. `kept` is what that text keeps.
+pub fn Cropped.text(self, trimmed: [u8], kept: [Rectangle]) -> List<u8> {
+  text = drawing.crop(trimmed, @margin)
+  if not trimming.reads_as(text, @level) or not @keeps_as_before(text, kept) {
+    panic("the text isn't that of the cropped level")
+  }
+
+  text
+}
+
+pub fn Cropped.keeps_as_before(self, text: [u8], kept: [Rectangle]) -> Bool {
+  renumbered = keep.parse(text.utf8_lossy(), @level) catch _ { return false }
+  renumbered == kept.map(rectangle => rectangle.cropped(@margin))
 }

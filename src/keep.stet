@@ -68,6 +68,13 @@ pub fn renumber(line: [u8], margin: Margin) -> List<u8> {
   renumbered
 }
 
+// The same cells, once the margin has been cut off.
+pub fn Rectangle.cropped(self, margin: Margin) -> Rectangle {
+  Rectangle { rows: @rows.less(margin.top), columns: @columns.less(margin.left) }
+}
+
+fn Span.less(self, cut: Int) -> Span { Span { first: @first - cut, last: @last - cut } }
+
 pub fn covers(kept: [Rectangle], cell: Cell) -> Bool {
   claim result == is_kept(kept, cell)
 

@@ -1,11 +1,12 @@
 // caterpillars [OPTIONS] [LEVEL]
 //
 // Reads a level, and prints its shortest solution and the scenery and food that it doesn't need. Or
-// else it prints the level, trimmed of those.
+// else it prints the level, trimmed of those, and perhaps cropped.
 import cli
 import io
 import system
 import tasks
+import ./cropping
 import ./drawing
 import ./keep { Rectangle }
 import ./report
@@ -13,7 +14,7 @@ import ./room
 import ./scene { Move, Scene }
 import ./search { Findings, Limits }
 import ./solver { Piece, Verdict }
-import ./trimming
+import ./trimming { Trimmed }
 import ./walls
 
 // This leaves the largest scene 256 bytes a cell, for comments and indents.
@@ -28,8 +29,11 @@ data Options {
   frames: Bool,             // draw the scene after each move
   solve_only: Bool,         // don't look for unnecessary scenery and food
   trim: Bool,               // print the level without the scenery and food that it can spare
+  crop: Bool,               // with --trim, also cut off the air that it can spare at the edges
   max_states: StateLimit?,  // give up on a search once it has searched more than N states
-} where not (trim and (frames or solve_only)), "--trim can't be used with --frames or --solve-only"
+}
+  where not (trim and (frames or solve_only)), "--trim can't be used with --frames or --solve-only",
+    trim or not crop, "--crop can only be used with --trim"
 
 Options is cli.Cli { level as "LEVEL", max_states as "--max-states N" }
 
@@ -87,7 +91,7 @@ fn run(source: [u8], level: Scene, kept: [Rectangle], options: Options) -> Exit 
   var findings = solver.solve(level, limits)
   if options.trim and findings.outcome is :solved(solution) {
     findings.frontier = none  // Each piece's search may need all the memory.
-    return trim(source, level, kept, solution, limits)
+    return trim(source, level, kept, solution, limits, options.crop)
   }
 
   print_headline(report.headline(findings), options)
@@ -134,6 +138,7 @@ fn trim(
   kept: [Rectangle],
   solution: List<Move>,
   limits: Limits,
+  should_crop: Bool,
 ) -> Exit {
   proved require level.is_solved_by(solution)
 
@@ -146,7 +151,16 @@ fn trim(
 
   trimmed =
     trimming.trim(level, kept, solution, limits, piece => print_aside(report.taken_line(piece)))
+  if should_crop { return crop(trimmed.text(source), trimmed, kept, limits) }
+
   print_aside(report.trim_summary(trimmed))
   io.write_stdout(trimmed.text(source))
   if trimmed.undecided.is_empty() { :solved } else { :undecided }
+}
+
+fn crop(text: [u8], trimmed: Trimmed, kept: [Rectangle], limits: Limits) -> Exit {
+  cropped = cropping.crop(trimmed, kept, limits)
+  print_aside(report.crop_summary(trimmed, cropped))
+  io.write_stdout(cropped.text(text, kept))
+  if trimmed.undecided.is_empty() and cropped.undecided.is_empty() { :solved } else { :undecided }
 }

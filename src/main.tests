@@ -29,10 +29,11 @@ test "a level that can't be read exits with 2" with scenarios {
 
 test "a bad keep line is quoted, and exits with 2" with scenarios {
   with_level("keep 3 1-5\n>B>A@\n#####\n", () => {
-    expect run_command("{each("", "--solve-only", "--trim")} level") == CommandResult {
-      exit_code: 2,
-      stderr: "caterpillars: \"keep 3 1-5\": it reaches outside the scene\n",
-    }
+    expect run_command("{each("", "--solve-only", "--trim", "--trim --crop")} level")
+      == CommandResult {
+        exit_code: 2,
+        stderr: "caterpillars: \"keep 3 1-5\": it reaches outside the scene\n",
+      }
   })
 }
 
@@ -308,7 +309,7 @@ test "states that lead away from the leaf don't use up --max-states" with scenar
 
 test "a reader that goes away ends the command with 141" with scenarios {
   with_level("AB@\n###\n", () => {
-    process = start_command(each("level", "--trim level"))
+    process = start_command(each("level", "--trim level", "--trim --crop level"))
     process.close_output()
     expect process.wait_for_exit(1m) == 141
   })
@@ -396,19 +397,131 @@ test "--trim tries a piece again after its search gave up, and only the last try
 test "--trim of a level that isn't solved prints the usual line on standard error" with scenarios {
   (options, level, exit_code, line) = each(
     ("", ">A>B#@\n######\n", 1, "No solution: A and B are walled off from every leaf."),
+    (
+      "",
+      "......#.\n.>A>B#@#\n.#######\n",
+      1,
+      "No solution: A and B are walled off from every leaf.",
+    ),
     ("", "AB@\n.##\n", 1, "No solution: a caterpillar falls out at the start."),
     ("", "AB.@\n##..\n", 1, "No solution (1 state searched)."),
     ("--max-states 1", "A.B...@\n#######\n", 3, "Undecided: gave up after 3 states."),
   )
   with_level(level, () => {
-    expect run_command("--trim {options} level") == CommandResult { exit_code, stderr: "{line}\n" }
+    expect run_command("--trim {each("", "--crop")} {options} level")
+      == CommandResult { exit_code, stderr: "{line}\n" }
   })
 }
 
 test "--trim is refused with --frames or --solve-only" with scenarios {
   with_level(">B>A@\n#####\n", () => {
-    result = run_command("--trim {each("--frames", "--solve-only")} level")
+    result = run_command("--trim {each("", "--crop")} {each("--frames", "--solve-only")} level")
     expect result.exit_code == 2 and result.stdout == ""
     expect result.stderr.contains("--trim can't be used with --frames or --solve-only")
+  })
+}
+
+test "--crop is refused without --trim" with scenarios {
+  with_level(".....\n>B>A@\n#####\n", () => {
+    result = run_command("--crop {each("", "--frames", "--solve-only")} level")
+    expect result.exit_code == 2 and result.stdout == ""
+    expect result.stderr.contains("--crop can only be used with --trim")
+  })
+}
+
+test "--crop prints the level without its margin, and adds one line to what --trim tells"
+    with scenarios {
+  (level, cropped, counts) = each(
+    (
+      "; A first step\r\n  .........\r\n  .........\r\n\r\n  ..>B>A@..\r\n; the floor\r\n  .#######.\r\n  .........\r\n",
+      "; A first step\r\n\r\n  >B>A@\r\n; the floor\r\n  .#.#.\r\n",
+      "top 2, bottom 1, left 2, right 2",
+    ),
+    (
+      "keep 4  3-7\n.........\n.........\n..>B>A@..\n..#####..\n.........\n  keep\t3-3 7\n",
+      "keep 2  1-5\n>B>A@\n#####\n  keep\t1-1 5\n",
+      "top 2, bottom 1, left 2, right 2",
+    ),
+    (
+      ".......\n.......\n.......\n.>B>A@.\n.#####.\nkeep 2 7\n",
+      "......\n......\n>B>A@.\n.#.#..\nkeep 1 6\n",
+      "top 1, bottom 0, left 1, right 0",
+    ),
+    (
+      ".......\n.A...B.\n.#...#.\n.......\n...@...\n.#####.\n",
+      "A...B\n#...#\n.....\n..@..\n.#.#.\n",
+      "top 1, bottom 0, left 1, right 1",
+    ),
+    (">B>A@\n#####\n", ">B>A@\n.#.#.\n", "top 0, bottom 0, left 0, right 0"),
+  )
+  with_level(level, () => {
+    told = run_command("--trim level").stderr
+    expect run_command("--trim --crop level")
+      == CommandResult { stdout: cropped, stderr: "{told}Cropped: {counts}.\n" }
+  })
+}
+
+test "--crop cuts the margin of a level that takes a long search" with scenarios {
+  level = """
+    ................
+    ................
+    ..............@.
+    ................
+    ................
+    ....*.....%.....
+    .........*%.....
+    ..%.......%..*..
+    ..%...##........
+    .*%.............
+    >>A.....*...B<<.
+    ######..########
+
+    """
+  with_level(level, () => {
+    result = run_command("--trim --crop level")
+    expect result.exit_code == 0
+    expect result.stderr.ends_with(" moves.\nCropped: top 2, bottom 0, left 0, right 1.\n")
+    expect result.stdout == """
+      ..............@
+      ...............
+      ...............
+      ..........%....
+      .........*%....
+      ..........%..*.
+      ...............
+      ...............
+      >>A.....*...B<<
+      ..#..#...#.#..#
+
+      """
+  })
+}
+
+test "--crop still crops if a piece is undecided, and exits with 3" with scenarios {
+  with_level(".*.A...\n..***.B\n.@#..%*\n.######\nkeep 4 3-7\n", () => {
+    trim = run_command("--trim --max-states 20 level")
+    expect run_command("--trim --crop --max-states 20 level") == CommandResult {
+      exit_code: 3,
+      stdout: "..A...\n.***.B\n@#..%*\n.#####\nkeep 4 2-6\n",
+      stderr: "{trim.stderr}Cropped: top 0, bottom 0, left 1, right 0.\n",
+    }
+  })
+}
+
+// It takes 7 moves through either row 2 or column 6, but over 12 states to find the second way.
+test "--crop takes the top first, unless that search gives up, and then it exits with 3"
+    with scenarios {
+  count = "Pieces: 0 taken away, 1 left, 0 kept, 0 undecided. It still takes 7 moves.\n"
+  with_level(".......\n.......\n....A..\n..>>B..\n...@#..\n.......\n.......\n", () => {
+    expect run_command("--trim --crop level") == CommandResult {
+      stdout: "..A.\n>>B.\n.@#.\n",
+      stderr: "{count}Cropped: top 2, bottom 2, left 2, right 1.\n",
+    }
+
+    expect run_command("--trim --crop --max-states 12 level") == CommandResult {
+      exit_code: 3,
+      stdout: "...\n..A\n>>B\n.@#\n",
+      stderr: "row 2 is undecided: the search gave up\n{count}Cropped: top 1, bottom 2, left 2, right 2.\n",
+    }
   })
 }

@@ -1,5 +1,7 @@
 // The wording of all that the command says of a level.
+import ./cropping { Cropped }
 import ./drawing
+import ./grid { Margin }
 import ./scene { Caterpillar, Move, Scene }
 import ./search { Findings }
 import ./solver { Piece, Verdict }
@@ -99,6 +101,20 @@ pub fn trim_summary(trimmed: Trimmed) -> Text {
   counts = "{taken} taken away, {left} left, {kept} kept, {undecided} undecided"
   lines = trimmed.undecided.map(piece => "{name_of(piece)} {gave_up}\n").join("")
   "{lines}Pieces: {counts}. It still takes {move_count(trimmed.solution)}.\n"
+}
+
+// Names the undecided rows and columns, and then sums up both the trim and the crop.
+pub fn crop_summary(trimmed: Trimmed, cropped: Cropped) -> Text {
+  Margin { top, bottom, left, right } = cropped.margin
+  lines = cropped.undecided.map(edge => match edge {
+    :top => "row {top + 1} {gave_up}\n"
+    :bottom => "row {trimmed.level.height - bottom} {gave_up}\n"
+    :left => "column {left + 1} {gave_up}\n"
+    :right => "column {trimmed.level.width - right} {gave_up}\n"
+  })
+
+  counts = "top {top}, bottom {bottom}, left {left}, right {right}"
+  "{lines.join("")}{trim_summary(trimmed)}Cropped: {counts}.\n"
 }
 
 fn name_of(piece: Piece) -> Text { "{piece.thing.name} at {piece.cell.label()}" }
