@@ -1,8 +1,11 @@
 // Cuts bare rows and columns from the edges of a trimmed level, for as long as it takes as many
 // moves. Air is room to crawl and fall in, so a level may need some of its margin.
+part proofs/cropping
+
 import ./drawing
-import ./grid { Edge, Margin }
-import ./keep { Rectangle }
+import ./grid { Cell, Edge, Margin }
+import ./keep { Rectangle, is_kept }
+import ./model { Model, Spot }
 import ./scene { Move, Scene }
 import ./search { Limits, Outcome }
 import ./solver
@@ -19,11 +22,29 @@ pub data Cropped {
 type Fate = goes(Cropped) | stays | undecided
 
 pub fn crop(trimmed: Trimmed, kept: [Rectangle], limits: Limits) -> Cropped {
+  proved require trimmed.level.is_solved_by(trimmed.solution)
+
+  claim result.is_faithful_to(trimmed.level, trimmed.solution.size)
+
+  // Both caterpillars come to rest at the start where they did.
+  claim result.level.model().settled() is some(start)
+    and trimmed.level.model().settled() is some(whole_start)
+    and start.is_crop_of(whole_start, result.margin)
+
+  // Cropping opens no new way to the leaf, so no shorter one either.
+  claim every moves: List<Move> {
+    if result.level.model().is_solved_by(moves) { trimmed.level.model().is_solved_by(moves) }
+  }
+
   // If a piece is undecided, a second trim might take something anyway.
   shortcuts: List<Shortcut> = if trimmed.undecided.is_empty() { trimmed.shortcuts } else { [] }
   var cropped = Cropped { level: trimmed.level, solution: trimmed.solution, shortcuts }
   for edge in Edge.all {
+    invariant cropped.is_faithful_to(trimmed.level, trimmed.solution.size)
+
     loop {
+      invariant cropped.is_faithful_to(trimmed.level, trimmed.solution.size)
+
       match cropped.cut(edge, trimmed.level, kept, limits) {
         :goes(smaller) => cropped = smaller
         :stays => break
@@ -35,11 +56,15 @@ pub fn crop(trimmed: Trimmed, kept: [Rectangle], limits: Limits) -> Cropped {
     }
   }
 
+  proof falling_agrees(cropped.level.model(), trimmed.level.model(), cropped.margin)
+  proof no_solution_is_new(cropped.level.model(), trimmed.level.model(), cropped.margin)
   cropped
 }
 
 // Tries the next row or column at this edge. `whole` is the level before anything was cut.
 fn Cropped.cut(self, edge: Edge, whole: Scene, kept: [Rectangle], limits: Limits) -> Fate {
+  claim if result is :goes(smaller) { smaller.is_faithful_to(whole, @solution.size) }
+
   margin = @margin.widened(edge)
   if keep.reaches(kept, margin, whole) { return :stays }
   level = whole.cropped(margin) else return :stays
@@ -70,11 +95,15 @@ fn Cropped.cut(self, edge: Edge, whole: Scene, kept: [Rectangle], limits: Limits
 
 // Searches only if the known moves no longer work.
 fn solve_again(level: Scene, known: List<Move>, limits: Limits) -> Outcome {
+  claim if result is :solved(moves) { level.is_solved_by(moves) }
+
   if level.is_solved_by(known) { :solved(known) } else { solver.solve(level, limits).outcome }
 }
 
 // Returns the trimmed level's text without what was cut. `kept` is what that text keeps.
 pub fn Cropped.text(self, trimmed: [u8], kept: [Rectangle]) -> List<u8> {
+  claim trimming.reads_as(result, @level) and @keeps_as_before(result, kept)
+
   text = drawing.crop(trimmed, @margin)
   if not trimming.reads_as(text, @level) or not @keeps_as_before(text, kept) {
     panic("the text isn't that of the cropped level")
@@ -86,4 +115,11 @@ pub fn Cropped.text(self, trimmed: [u8], kept: [Rectangle]) -> List<u8> {
 pub fn Cropped.keeps_as_before(self, text: [u8], kept: [Rectangle]) -> Bool {
   renumbered = keep.parse(text.utf8_lossy(), @level) catch _ { return false }
   renumbered == kept.map(rectangle => rectangle.cropped(@margin))
+}
+
+// It's solved in this many moves, and lacks nothing but air at the edges.
+pub spec fn Cropped.is_faithful_to(self, whole: Scene, moves: Int) -> Bool {
+  @level.is_solved_by(@solution)
+    and @solution.size == moves
+    and @level.model().is_crop_of(whole.model(), @margin)
 }

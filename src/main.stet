@@ -142,10 +142,19 @@ fn trim(
 ) -> Exit {
   proved require level.is_solved_by(solution)
 
-  // What's printed is the text of a faithful trim.
+  // What's printed is the text of a faithful trim, or of a faithful crop of that.
   claim before io.write_stdout(text) {
     any trimming.Trimmed.text(trimmed, _) returned _ {
-      trimming.reads_as(text, trimmed.level) and trimmed.is_faithful_to(level, kept, solution.size)
+      trimmed.is_faithful_to(level, kept, solution.size)
+        and if should_crop {
+          any cropping.Cropped.text(cropped, _, _) returned _ {
+            trimming.reads_as(text, cropped.level)
+              and cropped.keeps_as_before(text, kept)
+              and cropped.is_faithful_to(trimmed.level, solution.size)
+          }
+        } else {
+          trimming.reads_as(text, trimmed.level)
+        }
     }
   }
 
@@ -159,6 +168,8 @@ fn trim(
 }
 
 fn crop(text: [u8], trimmed: Trimmed, kept: [Rectangle], limits: Limits) -> Exit {
+  proved require trimmed.level.is_solved_by(trimmed.solution)
+
   cropped = cropping.crop(trimmed, kept, limits)
   print_aside(report.crop_summary(trimmed, cropped))
   io.write_stdout(cropped.text(text, kept))

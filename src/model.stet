@@ -1,6 +1,6 @@
 // The rules of the puzzle as README.md gives them. None of this runs. The plain rules and the
 // bitboards are each proved against it, so it mustn't call their code.
-import ./grid { Cell, Direction }
+import ./grid { Cell, Direction, Margin }
 import ./scene { Caterpillar, Move, Side, Thing }
 
 // A cell, which may be any distance outside the scene.
@@ -169,6 +169,20 @@ pub spec fn Model.brings_home(self, who: Caterpillar, moves: [Move]) -> Bool {
 pub spec fn Model.is_stranded(self, who: Caterpillar) -> Bool {
   start = @settled() else return true
   every moves: List<Move> { not start.brings_home(who, moves) }
+}
+
+// Where this spot was before the margin was cut off.
+pub spec fn Spot.uncropped(self, margin: Margin) -> Spot {
+  Spot { column: @column + margin.left, row: @row + margin.top }
+}
+
+// This lacks just the margin, and has all that the whole scene has, in the same places.
+pub spec fn Model.is_crop_of(self, whole: Model, margin: Margin) -> Bool {
+  whole.width == margin.left + @width + margin.right
+    and whole.height == margin.top + @height + margin.bottom
+    and whole.a == @a.map(spot => spot.uncropped(margin))
+    and whole.b == @b.map(spot => spot.uncropped(margin))
+    and every spot: Spot { @thing_at(spot) == whole.thing_at(spot.uncropped(margin)) }
 }
 
 pub proof fn crawling_is_sound(now: Model, move: Move) {

@@ -94,6 +94,8 @@ pub fn Scene.without(self, place: Cell) -> Scene {
 
 // Returns the scene without its margin, or none if that holds anything but air.
 pub fn Scene.cropped(self, margin: Margin) -> Scene? {
+  claim if result is some(rest) { rest.model().is_crop_of(@model(), margin) }
+
   width = try Side.of(@width - margin.left - margin.right)
   height = try Side.of(@height - margin.top - margin.bottom)
   a = @a.map(cell => cell.cropped(margin))
@@ -102,6 +104,11 @@ pub fn Scene.cropped(self, margin: Margin) -> Scene? {
   for cell, thing in @things { things[cell.cropped(margin)] = thing }
 
   if not is_within(things.keys() + a + b, width, height) { return none }
+  prove every cell, thing in @things { things.get(cell.cropped(margin)) == thing }
+  prove every moved, thing in things {
+    @things.get(Cell { column: moved.column + margin.left, row: moved.row + margin.top }) == thing
+  }
+
   Scene { width, height, things, a, b }
 }
 
