@@ -8,7 +8,7 @@ import ./keep { Rectangle, is_kept }
 import ./model { Model, Spot }
 import ./scene { Move, Scene }
 import ./search { Limits, Outcome }
-import ./solver
+import ./solver { Piece }
 import ./trimming { Shortcut, Trimmed }
 
 pub data Cropped {
@@ -65,6 +65,14 @@ pub fn crop(trimmed: Trimmed, kept: [Rectangle], limits: Limits) -> Cropped {
 fn Cropped.cut(self, edge: Edge, whole: Scene, kept: [Rectangle], limits: Limits) -> Fate {
   claim if result is :goes(smaller) { smaller.is_faithful_to(whole, @solution.size) }
 
+  // A cut never makes spare a piece that blocked a shortcut.
+  claim if result is :goes(smaller) {
+    every shortcut in @shortcuts {
+      rest = smaller.level.without(shortcut.piece.cell.cropped(smaller.margin))
+      still_has_to_stay(shortcut.piece, rest, smaller.shortcuts, @solution.size)
+    }
+  }
+
   margin = @margin.widened(edge)
   if keep.reaches(kept, margin, whole) { return :stays }
   level = whole.cropped(margin) else return :stays
@@ -80,7 +88,16 @@ fn Cropped.cut(self, edge: Edge, whole: Scene, kept: [Rectangle], limits: Limits
   // The cut mustn't leave a piece for a second trim to take. Only one that blocks a shortcut could
   // become spare, as the level without it gets longer.
   var shortcuts = List<Shortcut>()
-  for shortcut in @shortcuts {
+  for tried, shortcut in @shortcuts {
+    invariant every earlier in @shortcuts[..tried] {
+      still_has_to_stay(
+        earlier.piece,
+        level.without(earlier.piece.cell.cropped(margin)),
+        shortcuts,
+        @solution.size,
+      )
+    }
+
     rest = level.without(shortcut.piece.cell.cropped(margin))
     match solve_again(rest, shortcut.moves, no_longer) {
       :solved(moves) if moves.size == solution.size => return :stays
@@ -122,4 +139,15 @@ pub spec fn Cropped.is_faithful_to(self, whole: Scene, moves: Int) -> Bool {
   @level.is_solved_by(@solution)
     and @solution.size == moves
     and @level.model().is_crop_of(whole.model(), @margin)
+}
+
+// `rest` is the level without the piece. Either it has a shortcut that's listed for the next cut,
+// or a search of it for this many moves found none.
+spec fn still_has_to_stay(piece: Piece, rest: Scene, shortcuts: [Shortcut], moves: Int) -> Bool {
+  (any shortcut in shortcuts {
+    shortcut.piece == piece and shortcut.moves.size != moves and rest.is_solved_by(shortcut.moves)
+  })
+    or any solver.solve(searched, asked, _, _) returned found {
+      identical(searched, rest) and asked.max_moves == moves and found.outcome is :unsolvable
+    }
 }
