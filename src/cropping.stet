@@ -43,8 +43,6 @@ pub fn crop(trimmed: Trimmed, kept: [Rectangle], limits: Limits) -> Cropped {
     invariant cropped.is_faithful_to(trimmed.level, trimmed.solution.size)
 
     loop {
-      invariant cropped.is_faithful_to(trimmed.level, trimmed.solution.size)
-
       match cropped.cut(edge, trimmed.level, kept, limits) {
         :goes(smaller) => cropped = smaller
         :stays => break

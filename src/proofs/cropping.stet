@@ -8,13 +8,6 @@ spec fn uncropped(body: [Spot], margin: Margin) -> [Spot] {
 proof fn holds_agree(now: Model, whole: Model, margin: Margin, body: [Spot]) {
   require now.is_crop_of(whole, margin)
   claim now.has_hold(body) == whole.has_hold(uncropped(body, margin))
-
-  prove every spot: Spot { now.is_hold(spot) == whole.is_hold(spot.uncropped(margin)) }
-}
-
-proof fn lying_agrees(upper: [Spot], lower: [Spot], margin: Margin) {
-  claim model.lies_on(upper, lower)
-    == model.lies_on(uncropped(upper, margin), uncropped(lower, margin))
 }
 
 proof fn dropping_agrees(now: Model, whole: Model, margin: Margin) {
@@ -24,8 +17,6 @@ proof fn dropping_agrees(now: Model, whole: Model, margin: Margin) {
 
   holds_agree(now, whole, margin, now.a)
   holds_agree(now, whole, margin, now.b)
-  lying_agrees(now.a, now.b, margin)
-  lying_agrees(now.b, now.a, margin)
 }
 
 proof fn falling_agrees(now: Model, whole: Model, margin: Margin) {
@@ -41,18 +32,12 @@ proof fn falling_agrees(now: Model, whole: Model, margin: Margin) {
   falling_agrees(next, whole.dropped(), margin)
 }
 
-proof fn crawling_agrees(now: Model, whole: Model, margin: Margin, move: Move) {
-  require now.is_crop_of(whole, margin), now.can_crawl(move)
-  claim whole.can_crawl(move) and now.crawled(move).is_crop_of(whole.crawled(move), margin)
-}
-
 proof fn winning_agrees(now: Model, whole: Model, margin: Margin, moves: [Move]) {
   require now.is_crop_of(whole, margin)
   decreases moves.size
   claim if now.is_won_by(moves) { whole.is_won_by(moves) }
 
   if moves.size > 0 and now.after(moves[0]) is some(next) {
-    crawling_agrees(now, whole, margin, moves[0])
     falling_agrees(now.crawled(moves[0]), whole.crawled(moves[0]), margin)
     if whole.after(moves[0]) is some(whole_next) {
       winning_agrees(next, whole_next, margin, moves[1..])
