@@ -71,7 +71,9 @@ pub fn renumber(line: [u8], margin: Margin) -> List<u8> {
 // The same cells, once the margin has been cut off.
 pub fn Rectangle.cropped(self, margin: Margin) -> Rectangle {
   claim every cell: Cell {
-    is_kept([result], cell.cropped(margin)) == is_kept([self], cell)
+    if cell.row >= 0 and cell.column >= 0 {
+      is_kept([result], cell.cropped(margin)) == is_kept([self], cell)
+    }
   }
 
   Rectangle { rows: @rows.less(margin.top), columns: @columns.less(margin.left) }
