@@ -75,3 +75,57 @@ These follow README.md or NOTES.md, but could surprise a designer.
 - Odd options, a link, a folder, an endless file, a full disk, closed streams, and piping the program into itself.
 - Large input: sample levels with 20 cells of margin all round, bodies of 1,000 segments, and 300 pieces of food.
   Very wide and very tall levels that fill memory all gave up at 6.2 GB or less.
+
+## 2027-01-08, a second review, of 07d1d0b
+I found no new bug, and saw no wrong answer or panic. The code is as it was, so the bug in `--crop` above is
+still open.
+
+### For the owner to decide
+- **`--trim` can take 13 minutes on a level whose full check takes 0.3 s.** README.md's table has no trim that
+  takes even four times as long as its check. On four cores, this level's check takes 45 MB, and its trim takes
+  759 s and 5.2 GB, and exits with 0:
+
+      ................................
+      .................%..............
+      .................%..............
+      .................%..............
+      ..%...########...%..............
+      ..%......*.......%.......@......
+      %.%########*#####%#########*####
+      %.%##############%##############
+      %.%#########.....%..........####
+      %.%..............%....*..*......
+      %.%..............%.*........*...
+      %*%..............%..............
+      %.%..............%.........#####
+      %.%..............%....*.........
+      %.%.........%....%..............
+      %.%.........%....%..............
+      %.%.........%....%...........*..
+      >>>>A>>>>B..%....%..............
+      ###########.###########..#######
+
+  Trimming it with `keep 1-8 1-32`, and then again without that line, takes 25 s and 150 MB in all. That also
+  leaves 98 moves and nothing to spare, but other pieces. So I don't call this a bug: README.md asks for reading
+  order, and I haven't shown that seconds would do in that order. `--max-states 1000000` ends in 17 s, but with
+  22 pieces undecided. Milder cases aren't rare. Of about 1,900 generated levels with ledges and trunks, all
+  quickly solved, eight were checked in under 1 s and took 5 to 14 s to trim.
+- **`--max-states` can raise the memory that a run takes,** since it lifts the 8 GB limit, as README.md says.
+  levels/larder.txt gives up at 6.2 GB with no option, and takes 11 GB with `--max-states 120000000`. `--help`
+  offers the option only as a limit, and there's no way to have both limits.
+
+### What I tried
+I wrote a breadth-first solver and a player of moves from "The puzzle", and compared them with the built program.
+The random levels were tall shafts with long falls, long bodies in narrow shafts, mazes, rooms full of food, and
+small rooms set in scenes of around 128, 256, 512, 1,024 and 4,096 cells, with up to 130 pieces of food outside.
+Everything agreed:
+- on about 1,600 solved levels, the number of moves, every drawing of `--frames`, and 25,000 verdicts. About 450
+  of the reports were run again on another number of cores, and were the same byte for byte.
+- on about 900 levels with no solution, the count of states. Each was also decided with `--max-states` at
+  exactly that count.
+- on 1,200 trimmed and cropped levels, the number of moves. A second trim or crop changed nothing.
+- on 15 levels of 251 to 611 moves, most of them a detour for food, the moves and a few verdicts each.
+
+I also timed the checks of the levels with ledges and trunks, and the slowest that I ran to its end took 44 s. Two
+scenes with too much food to decide gave up at 6 GB or less. This computer has four cores and AVX-512, and I
+tried no other.
