@@ -525,3 +525,120 @@ test "--crop takes the top first, unless that search gives up, and then it exits
     }
   })
 }
+
+// The only way over the trunk is through the top row.
+const tall_trunk = """
+  ..................
+  ............%.....
+  ............%.....
+  ............%...@.
+  ............%.....
+  ....*.......%.....
+  .......*...*%..*..
+  ..%.........%.....
+  ..%...##....%.*...
+  .*%.*....*..%.....
+  >>A...>>B...%.....
+  ##################
+  keep 2-12 1-18
+
+  """
+
+test "--crop leaves a row or column whose loss would wall off a caterpillar, with nothing undecided"
+    with scenarios {
+  (options, level) = each(
+    ("--max-states 1000000", tall_trunk),
+    ("", tall_trunk),
+    ("--max-states 2000000", tall_trunk.replace(">>A...>>B...%.....", ">>A.........%..B<<")),
+    (
+      "--max-states 100000",
+      """
+        .........%........
+        ....*....%........
+        .......*.%........
+        ..%......%........
+        ..%...*..%........
+        .*%.*..*.%........
+        >>A..>>B.%..@.....
+        #######%.%.%######
+        #######%.%.%######
+        ..................
+        keep 1-9 1-18
+
+        """,
+    ),
+    (
+      "",
+      """
+        ...@..............
+        .%%%%%%%%%%%%%%%%%
+        .%................
+        .%....*.....*.....
+        .%.......*.....*..
+        .%..*.............
+        .%......##...*....
+        .%.*..*....*......
+        ...A<<...B<<......
+        .#################
+        keep 1-10 2-18
+
+        """,
+    ),
+    (
+      "--max-states 100000",
+      """
+        ..............@...
+        %%%%%%%%%%%%%%%%%.
+        ................%.
+        .....*.....*....%.
+        ..*.....*.......%.
+        .............*..%.
+        ....*...##......%.
+        ......*....*..*.%.
+        ......>>B...>>A...
+        #################.
+        keep 1-10 1-17
+
+        """,
+    ),
+  )
+  with_level(level, () => {
+    told = run_command("--trim {options} level").stderr
+    expect run_command("--trim --crop {options} level") == CommandResult {
+      stdout: level,
+      stderr: "{told}Cropped: top 0, bottom 0, left 0, right 0.\n",
+    }
+  })
+}
+
+test "--crop still cuts the spare margin outside such a row, and on the other sides"
+    with scenarios {
+  level = """
+    .....................
+    .....................
+    .....................
+    .............%.......
+    .............%.......
+    .............%...@...
+    .............%.......
+    .....*.......%.......
+    ........*...*%..*....
+    ...%.........%.......
+    ...%...##....%.*.....
+    ..*%.*....*..%.......
+    .>>A...>>B...%.......
+    .##################..
+    keep 4-14 2-19
+
+    """
+  with_level(level, () => {
+    expect run_command("--trim --crop level") == CommandResult {
+      stdout: tall_trunk,
+      stderr: """
+        Pieces: 0 taken away, 0 left, 41 kept, 0 undecided. It still takes 45 moves.
+        Cropped: top 2, bottom 0, left 1, right 2.
+
+        """,
+    }
+  })
+}
