@@ -6,6 +6,8 @@ import ./model { Model, Spot }
 import ./scene { Caterpillar, Move, Scene, is_sound }
 
 pub fn walled_off(level: Scene) -> List<Caterpillar> {
+  claim every who: Caterpillar { result.has(who) == has_no_path(level.model(), who) }
+
   // No moves could bring one of these to a leaf.
   claim every who in result { level.model().is_stranded(who) }
 
@@ -13,6 +15,7 @@ pub fn walled_off(level: Scene) -> List<Caterpillar> {
 }
 
 fn is_walled_off(level: Scene, who: Caterpillar) -> Bool {
+  claim result == has_no_path(level.model(), who)
   claim if result { level.model().is_stranded(who) }
 
   head = level.body(who).first() else return false
@@ -25,11 +28,19 @@ fn is_walled_off(level: Scene, who: Caterpillar) -> Bool {
 // Returns the cells that a path from this one leads to, or none if a leaf is among them.
 fn pen_around(level: Scene, start: Cell) -> Set<Cell>? {
   claim if result is some(pen) { pen.has(start) and is_pen(level.model(), pen) }
+  claim every other: Set<Cell> {
+    if other.has(start) and is_pen(level.model(), other) { result is not none }
+  }
 
   var pen = Set.of([start]), unvisited: List<Cell> = [start]
   while not unvisited.is_empty() {
     invariant pen.has(start)
     invariant every cell in pen { unvisited.has(cell) or is_fenced(level.model(), pen, cell) }
+    invariant every other: Set<Cell> {
+      if other.has(start) and is_pen(level.model(), other) {
+        every cell in unvisited { other.has(cell) }
+      }
+    }
 
     cell = unvisited.remove(unvisited.size - 1)
     if level.things.get(cell) == :leaf { return none }
@@ -47,7 +58,18 @@ fn open_neighbors(level: Scene, cell: Cell) -> List<Cell> {
     if level.model().is_open(next) { result.has(Cell { column: next.column, row: next.row }) }
   }
 
+  claim every next in result {
+    level.model().is_open(Spot.of(next))
+      and any direction: Direction { Spot.of(next) == Spot.of(cell).step(direction) }
+  }
+
   Direction.all.map(direction => cell.step(direction)).filter(next => level.is_open(next))
+}
+
+// Its head is in a pen, so every path from there to a leaf crosses rock, bark or the edge.
+pub spec fn has_no_path(now: Model, who: Caterpillar) -> Bool {
+  now.body(who).size > 0
+    and any pen: Set<Cell> { is_pen(now, pen) and is_in(now, pen, now.body(who)[0]) }
 }
 
 // These cells have no leaf, and no step leads out of them.
