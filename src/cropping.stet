@@ -6,10 +6,11 @@ import ./drawing
 import ./grid { Cell, Edge, Margin }
 import ./keep { Rectangle, is_kept }
 import ./model { Model, Spot }
-import ./scene { Move, Scene }
+import ./scene { Caterpillar, Move, Scene }
 import ./search { Limits, Outcome }
 import ./solver { Piece }
 import ./trimming { Shortcut, Trimmed }
+import ./walls
 
 pub data Cropped {
   level: Scene,
@@ -35,6 +36,9 @@ pub fn crop(trimmed: Trimmed, kept: [Rectangle], limits: Limits) -> Cropped {
   claim every moves: List<Move> {
     if result.level.model().is_solved_by(moves) { trimmed.level.model().is_solved_by(moves) }
   }
+
+  // No time or memory goes on searching a level in which someone is walled off.
+  claim before solver.solve(searched, _, _, _) { not walls_someone_off(searched) }
 
   // If a piece is undecided, a second trim might take something anyway.
   shortcuts: List<Shortcut> = if trimmed.undecided.is_empty() { trimmed.shortcuts } else { [] }
@@ -62,6 +66,11 @@ pub fn crop(trimmed: Trimmed, kept: [Rectangle], limits: Limits) -> Cropped {
 // Tries the next row or column at this edge. `whole` is the level before anything was cut.
 fn Cropped.cut(self, edge: Edge, whole: Scene, kept: [Rectangle], limits: Limits) -> Fate {
   claim if result is :goes(smaller) { smaller.is_faithful_to(whole, @solution.size) }
+
+  // A row or column whose loss would wall someone off is never cut, and never undecided.
+  claim if whole.cropped(@margin.widened(edge)) is some(level) and walls_someone_off(level) {
+    result is :stays
+  }
 
   // A cut never makes spare a piece that blocked a shortcut.
   claim if result is :goes(smaller) {
@@ -137,6 +146,10 @@ pub spec fn Cropped.is_faithful_to(self, whole: Scene, moves: Int) -> Bool {
   @level.is_solved_by(@solution)
     and @solution.size == moves
     and @level.model().is_crop_of(whole.model(), @margin)
+}
+
+spec fn walls_someone_off(level: Scene) -> Bool {
+  any who: Caterpillar { walls.has_no_path(level.model(), who) }
 }
 
 // `rest` is the level without the piece. Either it has a shortcut that's listed for the next cut,

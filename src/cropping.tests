@@ -1,7 +1,8 @@
 import ./drawing
 import ./room { Room }
 import ./samples {
-  Kind, plain_search, plain_search_within, random_level, rows_of, scene_of, start_of,
+  Kind, heads_left_by_a_flood, plain_search, plain_search_within, random_level, rows_of, scene_of,
+  start_of,
 }
 
 fn trimmed_of(level: Scene, kept: [Rectangle]) -> Trimmed {
@@ -182,4 +183,42 @@ test "within any limit, the level is as long and as bare of pieces, and is cropp
   }
 
   expect undecided > 0
+}
+
+// These have bark in place of air, so most ways to the leaf go round through the margin.
+fn barked_levels(count: Int) -> List<Scene> {
+  solved_with_margins(List.filled_by(count, seed => {
+    scene_of(rows_of(random_level(u64(seed), 4, 3, 4)).replace(".", "%"))
+  }))
+}
+
+// The margin that was tried last at this edge, before anything was cut from the later ones.
+fn last_try(cut: Margin, edge: Edge) -> Margin {
+  match edge {
+    :top => Margin { top: cut.top + 1 }
+    :bottom => Margin { top: cut.top, bottom: cut.bottom + 1 }
+    :left => Margin { ..cut, left: cut.left + 1, right: 0 }
+    :right => Margin { ..cut, right: cut.right + 1 }
+  }
+}
+
+test "within any limit, no side is undecided if its next cut would wall off either caterpillar" {
+  set_time_limit(120s)
+  limits = each(Limits.of(1), Limits.of(12), Limits { room: Room { bytes: 0 } })
+  var edges = Set<Edge>(), heads = Set<Text>()
+  for level in barked_levels(300) {
+    kept = keep.parse("keep 2-4 2-5", level)
+    cropped = crop(trimmed_of(level, kept), kept, limits)
+    for edge in Edge.all {
+      rest = level.cropped(last_try(cropped.margin, edge)) else continue
+      walled_off = heads_left_by_a_flood(drawing.draw(rest))
+      if walled_off.is_empty() { continue }
+
+      expect not cropped.undecided.has(edge)
+      edges.add(edge)
+      heads.add(walled_off)
+    }
+  }
+
+  expect edges.size == 4 and heads.keys().sorted() == ["A", "AB", "B"]
 }

@@ -1,6 +1,6 @@
 // These tests run the real main on a simulated machine.
 import server/scenarios { CommandResult, run_command, start_command }
-import ./samples { Kind }
+import ./samples { Kind, heads_left_by_a_flood }
 
 fn with_level(level: Str, scene: fn()) {
   scenarios.run(main, autostart: false, files: [("level", level)], scene)
@@ -166,20 +166,6 @@ test "a path to any one leaf will do, and gravity, food and bodies don't block i
         """,
     }
   })
-}
-
-// Lets the leaves spread over all but the scenery, and returns the letters that are left.
-fn heads_left_by_a_flood(picture: Str) -> Text {
-  var symbols = copy picture.bytes
-  line = picture.find_or_end('\n') + 1
-  for _ in 0..symbols.size {
-    for at in 0..symbols.size {
-      is_beside_a_leaf = [-line, -1, 1, line].any(step => symbols.get(at + step) == '@')
-      if is_beside_a_leaf and symbols[at] is not '#' | '%' | '\n' { symbols[at] = '@' }
-    }
-  }
-
-  "AB".bytes.filter(head => symbols.has(head)).utf8_lossy()
 }
 
 test "just those with no path to a leaf are called walled off, on each kind of level"

@@ -14,6 +14,20 @@ pub fn start_of(level: Scene) -> (List<Cell>, List<Cell>)? {
   (start.body(:a).list(), start.body(:b).list())
 }
 
+// Lets the leaves spread over all but the scenery, and returns the letters that are left.
+pub fn heads_left_by_a_flood(picture: Str) -> Text {
+  var symbols = copy picture.bytes
+  line = picture.find_or_end('\n') + 1
+  for _ in 0..symbols.size {
+    for at in 0..symbols.size {
+      is_beside_a_leaf = [-line, -1, 1, line].any(step => symbols.get(at + step) == '@')
+      if is_beside_a_leaf and symbols[at] is not '#' | '%' | '\n' { symbols[at] = '@' }
+    }
+  }
+
+  "AB".bytes.filter(head => symbols.has(head)).utf8_lossy()
+}
+
 // What a random level has besides its scenery. With no leaf, a search has to count every state.
 pub data Mix {
   leaves: Size = 1,
