@@ -23,6 +23,7 @@
 13. Cropping cuts nothing but air at the edges. Rules 10 to 12 hold of the cropped level too.
 14. After cropping, each keep line names the same cells as before.
 15. Without `--crop`, nothing is cut, and no answer mentions it.
+16. A row or column whose loss would wall off a caterpillar is never cut, and never undecided.
 
 ## Other rules
 - The same level gives the same answer on every run, on any number of cores.
@@ -57,5 +58,7 @@
   solution of as many moves will do, so an earlier side can go at the cost of a later one.
 - If a search for a cut gives up, that row or column stays, and is named as undecided before the count and
   any undecided pieces. The other sides are still cropped, the level is printed, and the exit code is 3.
+- Rule 16 is judged when a cut is tried, on the level as trimmed and cropped so far. So a row that's undecided
+  is still named if a later side's cut leaves it as the only way round, since it might have gone in that one's place.
 - If a piece was undecided, rule 12 promises nothing, so no margin is left for its sake.
 - A keep line's number that doesn't change stays as it's written. One that changes loses any leading zeros.

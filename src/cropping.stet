@@ -92,6 +92,8 @@ fn Cropped.cut(self, edge: Edge, whole: Scene, kept: [Rectangle], limits: Limits
     :gave_up => return :undecided
   }
 
+  proof walls.solution_needs_paths(level, solution)
+
   // The cut mustn't leave a piece for a second trim to take. Only one that blocks a shortcut could
   // become spare, as the level without it gets longer.
   var shortcuts = List<Shortcut>()
@@ -117,11 +119,13 @@ fn Cropped.cut(self, edge: Edge, whole: Scene, kept: [Rectangle], limits: Limits
   :goes(Cropped { ..self, level, solution, shortcuts, margin })
 }
 
-// Searches only if the known moves no longer work.
+// Searches only if the known moves no longer work, and nobody is walled off.
 fn solve_again(level: Scene, known: List<Move>, limits: Limits) -> Outcome {
   claim if result is :solved(moves) { level.is_solved_by(moves) }
 
-  if level.is_solved_by(known) { :solved(known) } else { solver.solve(level, limits).outcome }
+  if level.is_solved_by(known) { return :solved(known) }
+  if not walls.walled_off(level).is_empty() { return :unsolvable }
+  solver.solve(level, limits).outcome
 }
 
 // Returns the trimmed level's text without what was cut. `kept` is what that text keeps.
@@ -153,11 +157,12 @@ spec fn walls_someone_off(level: Scene) -> Bool {
 }
 
 // `rest` is the level without the piece. Either it has a shortcut that's listed for the next cut,
-// or a search of it for this many moves found none.
+// or someone is walled off in it, or a search of it for this many moves found none.
 spec fn still_has_to_stay(piece: Piece, rest: Scene, shortcuts: [Shortcut], moves: Int) -> Bool {
   (any shortcut in shortcuts {
     shortcut.piece == piece and shortcut.moves.size != moves and rest.is_solved_by(shortcut.moves)
   })
+    or walls_someone_off(rest)
     or any solver.solve(searched, asked, _, _) returned found {
       identical(searched, rest) and asked.max_moves == moves and found.outcome is :unsolvable
     }

@@ -29,7 +29,7 @@ proof fn crawling_stays_in(now: Model, pen: Set<Cell>, who: Caterpillar, move: M
 proof fn no_moves_lead_out(now: Model, pen: Set<Cell>, who: Caterpillar, moves: [Move]) {
   require is_penned(now, pen, who)
   decreases moves.size
-  claim not now.brings_home(who, moves)
+  claim not now.brings_home(who, moves) and not now.is_won_by(moves)
 
   if moves.size > 0 and now.after(moves[0]) is some(next) {
     crawling_stays_in(now, pen, who, moves[0])
@@ -45,6 +45,22 @@ proof fn pen_strands(now: Model, pen: Set<Cell>, who: Caterpillar) {
   falling_stays_in(now, pen, who)
   start = now.settled() else return
   prove every moves: List<Move> { not start.brings_home(who, moves) } by {
+    no_moves_lead_out(start, pen, who, moves)
+  }
+}
+
+pub proof fn solution_needs_paths(level: Scene, moves: [Move]) {
+  require level.model().is_solved_by(moves)
+  claim every who: Caterpillar { not has_no_path(level.model(), who) }
+
+  is_sound(level)
+  start = level.model().settled() else return
+  prove every who: Caterpillar {
+    every pen: Set<Cell> {
+      if is_penned(level.model(), pen, who) { not start.is_won_by(moves) }
+    }
+  } by {
+    falling_stays_in(level.model(), pen, who)
     no_moves_lead_out(start, pen, who, moves)
   }
 }
