@@ -628,3 +628,12 @@ test "--crop still cuts the spare margin outside such a row, and on the other si
     }
   })
 }
+
+test "--help says that --max-states lifts the limit on memory" with scenarios {
+  with_level("", () => {
+    result = run_command("--help")
+    words = result.stdout.words().list().join(" ")
+    expect result.exit_code == 0
+    expect words.contains("N takes the place of the 8 GB limit, so a large N can take more memory")
+  })
+}
