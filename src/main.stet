@@ -25,12 +25,14 @@ type StateLimit = Int where it >= 1, "has to be at least 1"
 // Finds the shortest solution to a level of the caterpillar puzzle, and what the level doesn't
 // need.
 data Options {
-  level: cli.FileOrDash?,   // the drawing, which is read from standard input if no file is named
-  frames: Bool,             // draw the scene after each move
-  solve_only: Bool,         // don't look for unnecessary scenery and food
-  trim: Bool,               // print the level without the scenery and food that it can spare
-  crop: Bool,               // with --trim, also cut off the air that it can spare at the edges
-  max_states: StateLimit?,  // give up on a search once it has searched more than N states
+  level: cli.FileOrDash?,  // the drawing, which is read from standard input if no file is named
+  frames: Bool,            // draw the scene after each move
+  solve_only: Bool,        // don't look for unnecessary scenery and food
+  trim: Bool,              // print the level without the scenery and food that it can spare
+  crop: Bool,              // with --trim, also cut off the air that it can spare at the edges
+  // give up on a search once it has searched more than N states;
+  // N takes the place of the 8 GB limit, so a large N can take more memory
+  max_states: StateLimit?,
 }
   where not (trim and (frames or solve_only)), "--trim can't be used with --frames or --solve-only",
     trim or not crop, "--crop can only be used with --trim"
