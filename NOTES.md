@@ -1,11 +1,7 @@
 # Notes
 
 ## Open questions about the spec
-- Is air "spare" if the puzzle depends on it? I took it not to be, since rules 10 to 12 outrank the ticket
-  for `--crop`. So some bare margin stays: a row or column without which the level would take more moves or
-  have no solution, or without which a second trim would take a piece. That happens to a wall whose shortcut
-  ran through the margin. The other way to keep rule 12 is to cut and then take the wall too, but cropping
-  is to cut nothing but air.
+None.
 
 ## What must always hold
 1. A caterpillar is always in one piece, and never overlaps itself or anything else.
@@ -54,6 +50,8 @@
 - `--trim` never looks for a longer solution than the original's, so it can decide a piece that the usual
   check gives up on. A piece whose loss would move a caterpillar's start is left without a search.
 - `--trim` keeps a byte order mark, and bytes in a comment that aren't UTF-8.
+- Air that the puzzle depends on isn't spare, including air without which a second trim would take a piece.
+  No reason is printed for a row or column that has to stay.
 - `--crop` visits each side once, and stops there at the first row or column that has to stay. Another
   solution of as many moves will do, so an earlier side can go at the cost of a later one.
 - If a search for a cut gives up, that row or column stays, and is named as undecided before the count and

@@ -512,6 +512,17 @@ test "--crop takes the top first, unless that search gives up, and then it exits
   })
 }
 
+test "--crop gives no reason for leaving a row without which a second trim would take a piece"
+    with scenarios {
+  with_level("......\n..@###\n#.#>B#\n.A>^**\n>^#...\n######\n", () => {
+    told = run_command("--trim level").stderr
+    expect run_command("--trim --crop level") == CommandResult {
+      stdout: "......\n..@##.\n#.#>B#\n.A>^**\n>^#...\n##..##\n",
+      stderr: "{told}Cropped: top 0, bottom 0, left 0, right 0.\n",
+    }
+  })
+}
+
 // The only way over the trunk is through the top row.
 const tall_trunk = """
   ..................
