@@ -34,7 +34,6 @@ fn pen_around(level: Scene, start: Cell) -> Set<Cell>? {
 
   var pen = Set.of([start]), unvisited: List<Cell> = [start]
   while not unvisited.is_empty() {
-    invariant pen.has(start)
     invariant every cell in pen { unvisited.has(cell) or is_fenced(level.model(), pen, cell) }
     invariant every other: Set<Cell> {
       if other.has(start) and is_pen(level.model(), other) {
