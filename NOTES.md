@@ -7,19 +7,18 @@ None.
 1. A caterpillar is always in one piece, and never overlaps itself or anything else.
 2. Nothing hangs in the air. Caterpillars that support only each other fall together.
 3. A solution that I'm shown works: played move by move, it brings both caterpillars to the leaf.
-4. No solution is shorter than the one I'm shown, and I'm told that there's none only if there's none.
+4. No solution is shorter than the one I'm shown, and I'm told that there's none only if there's none. So a
+   search that gives up never leads to "No solution" or to a needed piece, and a caterpillar is called
+   walled off only if no moves could bring it to a leaf.
 5. Something is called unnecessary only if the level was solved again without it.
-6. A search of tens of millions of states fits in an ordinary computer's memory.
-7. I'm told that a caterpillar is walled off only if no moves could bring it to a leaf.
-8. Without `--max-states`, no level takes 8 GB on up to four cores.
-9. A search that gives up never leads to "No solution" or to a needed piece.
-10. A trimmed level was itself solved, and its shortest solution takes exactly as many moves as the original's.
-11. Trimming changes nothing but pieces that aren't kept, and both caterpillars start where they did.
-12. Unless a piece was undecided, trimming the result again takes nothing away.
-13. Cropping cuts nothing but air at the edges. Rules 10 to 12 hold of the cropped level too.
-14. After cropping, each keep line names the same cells as before.
-15. Without `--crop`, nothing is cut, and no answer mentions it.
-16. A row or column whose loss would wall off a caterpillar is never cut, and never undecided.
+6. A search of tens of millions of states fits in an ordinary computer's memory. Without `--max-states`, no
+   level takes 8 GB on up to four cores.
+7. A trimmed level was itself solved, and its shortest solution takes exactly as many moves as the original's.
+8. Trimming changes nothing but pieces that aren't kept, and both caterpillars start where they did.
+9. Unless a piece was undecided, trimming the result again takes nothing away.
+10. Cropping cuts nothing but air at the edges, and each keep line names the same cells as before. Rules 7
+    to 9 hold of the cropped level too.
+11. A row or column whose loss would wall off a caterpillar is never cut, and never undecided.
 
 ## Other rules
 - The same level gives the same answer on every run, on any number of cores.
@@ -56,7 +55,7 @@ None.
   solution of as many moves will do, so an earlier side can go at the cost of a later one.
 - If a search for a cut gives up, that row or column stays, and is named as undecided before the count and
   any undecided pieces. The other sides are still cropped, the level is printed, and the exit code is 3.
-- Rule 16 is judged when a cut is tried, on the level as trimmed and cropped so far. So a row that's undecided
+- Rule 11 is judged when a cut is tried, on the level as trimmed and cropped so far. So a row that's undecided
   is still named if a later side's cut leaves it as the only way round, since it might have gone in that one's place.
-- If a piece was undecided, rule 12 promises nothing, so no margin is left for its sake.
+- If a piece was undecided, rule 9 promises nothing, so no margin is left for its sake.
 - A keep line's number that doesn't change stays as it's written. One that changes loses any leading zeros.
