@@ -1,5 +1,6 @@
 // The command with --trim and --crop.
 import server/scenarios { CommandResult, run_command }
+import ./drawings
 import ./machine { with_level }
 
 test "--crop prints the level without its margin, and adds one line to what --trim tells"
@@ -35,38 +36,11 @@ test "--crop prints the level without its margin, and adds one line to what --tr
 }
 
 test "--crop cuts the margin of a level that takes a long search" with scenarios {
-  level = """
-    ................
-    ................
-    ..............@.
-    ................
-    ................
-    ....*.....%.....
-    .........*%.....
-    ..%.......%..*..
-    ..%...##........
-    .*%.............
-    >>A.....*...B<<.
-    ######..########
-
-    """
-  with_level(level, () => {
+  with_level(drawings.long_search, () => {
     result = run_command("--trim --crop level")
     expect result.exit_code == 0
     expect result.stderr.ends_with(" moves.\nCropped: top 2, bottom 0, left 0, right 1.\n")
-    expect result.stdout == """
-      ..............@
-      ...............
-      ...............
-      ..........%....
-      .........*%....
-      ..........%..*.
-      ...............
-      ...............
-      >>A.....*...B<<
-      ..#..#...#.#..#
-
-      """
+    expect result.stdout == drawings.long_search_cropped
   })
 }
 
@@ -110,81 +84,15 @@ test "--crop gives no reason for leaving a row without which a second trim would
   })
 }
 
-// The only way over the trunk is through the top row.
-const tall_trunk = """
-  ..................
-  ............%.....
-  ............%.....
-  ............%...@.
-  ............%.....
-  ....*.......%.....
-  .......*...*%..*..
-  ..%.........%.....
-  ..%...##....%.*...
-  .*%.*....*..%.....
-  >>A...>>B...%.....
-  ##################
-  keep 2-12 1-18
-
-  """
-
 test "--crop leaves a row or column whose loss would wall off a caterpillar, with nothing undecided"
     with scenarios {
   (options, level) = each(
-    ("--max-states 1000000", tall_trunk),
-    ("", tall_trunk),
-    ("--max-states 2000000", tall_trunk.replace(">>A...>>B...%.....", ">>A.........%..B<<")),
-    (
-      "--max-states 100000",
-      """
-        .........%........
-        ....*....%........
-        .......*.%........
-        ..%......%........
-        ..%...*..%........
-        .*%.*..*.%........
-        >>A..>>B.%..@.....
-        #######%.%.%######
-        #######%.%.%######
-        ..................
-        keep 1-9 1-18
-
-        """,
-    ),
-    (
-      "",
-      """
-        ...@..............
-        .%%%%%%%%%%%%%%%%%
-        .%................
-        .%....*.....*.....
-        .%.......*.....*..
-        .%..*.............
-        .%......##...*....
-        .%.*..*....*......
-        ...A<<...B<<......
-        .#################
-        keep 1-10 2-18
-
-        """,
-    ),
-    (
-      "--max-states 100000",
-      """
-        ..............@...
-        %%%%%%%%%%%%%%%%%.
-        ................%.
-        .....*.....*....%.
-        ..*.....*.......%.
-        .............*..%.
-        ....*...##......%.
-        ......*....*..*.%.
-        ......>>B...>>A...
-        #################.
-        keep 1-10 1-17
-
-        """,
-    ),
+    ("--max-states 1000000", drawings.way_over_the_top),
+    ("", drawings.way_over_the_top),
+    ("--max-states 2000000", drawings.way_over_the_top_for_a),
+    ("--max-states 100000", drawings.way_under_the_floor),
+    ("", drawings.way_up_the_left),
+    ("--max-states 100000", drawings.way_up_the_right),
   )
   with_level(level, () => {
     told = run_command("--trim {options} level").stderr
@@ -197,27 +105,9 @@ test "--crop leaves a row or column whose loss would wall off a caterpillar, wit
 
 test "--crop still cuts the spare margin outside such a row, and on the other sides"
     with scenarios {
-  level = """
-    .....................
-    .....................
-    .....................
-    .............%.......
-    .............%.......
-    .............%...@...
-    .............%.......
-    .....*.......%.......
-    ........*...*%..*....
-    ...%.........%.......
-    ...%...##....%.*.....
-    ..*%.*....*..%.......
-    .>>A...>>B...%.......
-    .##################..
-    keep 4-14 2-19
-
-    """
-  with_level(level, () => {
+  with_level(drawings.way_over_the_top_with_margin, () => {
     expect run_command("--trim --crop level") == CommandResult {
-      stdout: tall_trunk,
+      stdout: drawings.way_over_the_top,
       stderr: """
         Pieces: 0 taken away, 0 left, 41 kept, 0 undecided. It still takes 45 moves.
         Cropped: top 2, bottom 0, left 1, right 2.

@@ -1,6 +1,6 @@
 // Reading a level and the options, and losing the output.
 import server/scenarios { CommandResult, run_command, start_command }
-import ./machine { with_level }
+import ./machine { with_level, with_no_files }
 
 test "a level comes from a file or from standard input" with scenarios {
   with_level("AB@\n###\n", () => {
@@ -50,7 +50,7 @@ test "--crop is refused without --trim" with scenarios {
 }
 
 test "--help says that --max-states lifts the limit on memory" with scenarios {
-  with_level("", () => {
+  with_no_files(() => {
     result = run_command("--help")
     words = result.stdout.words().list().join(" ")
     expect result.exit_code == 0

@@ -6,3 +6,5 @@ import ../main
 pub fn with_level(level: Str, scene: fn()) {
   scenarios.run(main.main, autostart: false, files: [("level", level)], scene)
 }
+
+pub fn with_no_files(scene: fn()) { scenarios.run(main.main, autostart: false, scene) }

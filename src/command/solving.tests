@@ -2,7 +2,8 @@
 import server/scenarios { CommandResult, run_command }
 import ../drawing
 import ../samples { Kind, heads_left_by_a_flood }
-import ./machine { with_level }
+import ./drawings
+import ./machine { with_level, with_no_files }
 
 fn unsolvable(line: Str) -> CommandResult { CommandResult { exit_code: 1, stdout: "{line}\n" } }
 
@@ -62,52 +63,9 @@ test "a caterpillar that's walled off is named without a search, whatever the op
 
 test "walled-off levels that are too large to search are answered" with scenarios {
   (who, level) = each(
-    (
-      "A and B are",
-      """
-        ..............#@
-        ..............##
-        ................
-        ..*..*..*..*..*.
-        .*..*..*..*..*..
-        ..*..*..*..*..*.
-        >>A.*.*.*.**.B<<
-        ################
-        """,
-    ),
-    (
-      "A and B are",
-      """
-        ................
-        ..............%.
-        .............%@%
-        ..............%.
-        ................
-        ....*.....%.....
-        ......*..*%.....
-        ..%.......%..*..
-        ..%...##...*....
-        .*%.*...........
-        >>A.....*...B<<.
-        ######..########
-        """,
-    ),
-    (
-      "A is",
-      """
-        ............%.....
-        ............%.....
-        ............%...@.
-        ............%.....
-        ....*.......%.....
-        .......*...*%..*..
-        ..%.........%.....
-        ..%...##....%.*...
-        .*%......*..%.....
-        >>A.....*...%.B<<.
-        ######..##########
-        """,
-    ),
+    ("A and B are", drawings.leaf_in_rock),
+    ("A and B are", drawings.leaf_in_bark),
+    ("A is", drawings.trunk_between_them),
   )
   with_level(level, () => {
     expect run_command("level") == unsolvable("No solution: {who} walled off from every leaf.")
@@ -137,7 +95,7 @@ test "a path to any one leaf will do, and gravity, food and bodies don't block i
 test "just those with no path to a leaf are called walled off, on each kind of level"
     with scenarios {
   set_time_limit(120s)
-  with_level("", () => {
+  with_no_files(() => {
     var answers = Set<Text>()
     for level in Kind.all.filter(kind => kind.leaves > 0).flat_map(kind => kind.levels(80)) {
       picture = drawing.draw(level)

@@ -1,10 +1,10 @@
 // The command with --trim.
 import server/scenarios { CommandResult, run_command }
-import ./machine { with_level }
+import ./machine { with_level, with_no_files }
 
 test "--trim prints the level, and tells what went on standard error" with scenarios {
   trunk = "........@.\n.*.......*\n......%...\n......%...\n>A>B......\n####......\n"
-  with_level("", () => {
+  with_no_files(() => {
     expect run_command("--trim", input: trunk) == CommandResult {
       stdout: "........@.\n.*........\n......%...\n......%...\n>A>B......\n.#.#......\n",
       stderr: """
