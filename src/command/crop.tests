@@ -26,6 +26,11 @@ test "--crop prints the level without its margin, and adds one line to what --tr
       "A...B\n#...#\n.....\n..@..\n.#.#.\n",
       "top 1, bottom 0, left 1, right 1",
     ),
+    (
+      "\u{feff}.....\n.....\n>B>A@\n#####\nkeep 03-04 002-3\n",
+      "\u{feff}>B>A@\n.##..\nkeep 1-2 002-3\n",
+      "top 2, bottom 0, left 0, right 0",
+    ),
     (">B>A@\n#####\n", ">B>A@\n.#.#.\n", "top 0, bottom 0, left 0, right 0"),
   )
   with_level(level, () => {

@@ -12,6 +12,13 @@ test "a bad keep line is quoted, and exits with 2" with scenarios {
   })
 }
 
+test "a mistake in the rows is told before one in a keep line" with scenarios {
+  with_level("keep 9 9\n>B>A@\n####\n", () => {
+    expect run_command("level")
+      == CommandResult { exit_code: 2, stderr: "caterpillars: row 2 isn't as wide as row 1\n" }
+  })
+}
+
 test "a kept piece gets no line and no mark, and is counted last" with scenarios {
   with_level(">B>A@\n#####\nkeep 1-2 1-3\n", () => {
     expect run_command("level") == CommandResult {

@@ -30,6 +30,26 @@ test "--frames draws the scene after each move, starting from where they land" w
   })
 }
 
+test "--frames shows a caterpillar grow as it eats, and leave as it reaches the leaf"
+    with scenarios {
+  with_level(">B>A*@\n######\n", () => {
+    expect run_command("--frames --solve-only level") == CommandResult {
+      stdout: [
+        "The shortest solution takes 6 moves (6 states searched).",
+        "  A: right right",
+        "  B: right right right right\n",
+        "Start\n>B>A*@\n######\n",
+        "1. A right\n>B>>A@\n######\n",
+        "2. A right\n>B...@\n######\n",
+        "3. B right\n.>B..@\n######\n",
+        "4. B right\n..>B.@\n######\n",
+        "5. B right\n...>B@\n######\n",
+        "6. B right\n.....@\n######\n",
+      ].join("\n"),
+    }
+  })
+}
+
 test "a level with no solution exits with 1" with scenarios {
   with_level("AB.@\n##..\n", () => {
     expect run_command("level")

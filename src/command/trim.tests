@@ -41,6 +41,7 @@ test "--trim leaves walls and starts, and exits with 0 when there's no more to t
   (level, trimmed, taken, left, moves) = each(
     ("..#...@\n...#.*.\n>AB<..#\n#######\n", "......@\n...#...\n>AB<...\n.##.#.#\n", 6, 5, 17),
     ("A...B\n#...#\n..@..\n#####\n", "A...B\n#...#\n..@..\n.#.#.\n", 3, 4, 4),
+    (".@.%\n>A#%\n.>B.\n.^..\n.###\n", ".@..\n>A..\n.>B.\n.^..\n.#..\n", 5, 1, 6),
   )
   rest = "{left} left, 0 kept, 0 undecided. It still takes {moves} moves.\n"
   with_level(level, () => {
@@ -91,8 +92,10 @@ test "--trim of a level that isn't solved prints the usual line on standard erro
       "No solution: A and B are walled off from every leaf.",
     ),
     ("", "AB@\n.##\n", 1, "No solution: a caterpillar falls out at the start."),
+    ("", "...#@\n...##\n>A.>B\n##...\n", 1, "No solution: a caterpillar falls out at the start."),
     ("", "AB.@\n##..\n", 1, "No solution (1 state searched)."),
     ("--max-states 1", "A.B...@\n#######\n", 3, "Undecided: gave up after 3 states."),
+    ("--max-states 1", ".......\nA.B...@\n#######\n", 3, "Undecided: gave up after 3 states."),
   )
   with_level(level, () => {
     expect run_command("--trim {each("", "--crop")} {options} level")

@@ -30,6 +30,34 @@ test "each piece is needed, unnecessary, or unnecessary with another number of m
   })
 }
 
+test "each wall that blocks a shortcut is told with its own number of moves" with scenarios {
+  with_level(">Bv%@\n##v%A\n##>>^\n#####\nkeep 4 1-5\n", () => {
+    expect run_command("level") == CommandResult {
+      stdout: """
+        The shortest solution takes 8 moves (8 states searched).
+          A: up
+          B: right down down right right up up
+
+        Solving it again without each piece of scenery or food, one at a time:
+          bark at row 1, column 4 is unnecessary, but without it the level takes only 4 moves
+          rock at row 2, column 1 is unnecessary
+          rock at row 2, column 2 is unnecessary
+          bark at row 2, column 4 is unnecessary, but without it the level takes only 6 moves
+          rock at row 3, column 1 is unnecessary
+          rock at row 3, column 2 is unnecessary
+        Pieces: 0 needed, 6 unnecessary, 0 undecided, 5 kept.
+
+        >Bv!@
+        xxv!A
+        xx>>^
+        #####
+        x unnecessary   ! unnecessary, but changes the number of moves   ? undecided
+
+        """,
+    }
+  })
+}
+
 test "a level that needs all that it has isn't drawn again" with scenarios {
   with_level("A@B\n#.#\n", () => {
     expect run_command("level").stdout.ends_with("Pieces: 2 needed, 0 unnecessary, 0 undecided.\n")
