@@ -2,12 +2,7 @@ import ./drawing
 import ./room { Room }
 import ./samples {
   Kind, heads_left_by_a_flood, plain_search, plain_search_within, random_level, rows_of, scene_of,
-  start_of,
-}
-
-fn trimmed_of(level: Scene, kept: [Rectangle]) -> Trimmed {
-  :solved(solution) = solver.solve(level, Limits {}).outcome else panic("it has a solution")
-  trimming.trim(level, kept, solution, Limits {}, _ => {})
+  start_of, trimmed_of,
 }
 
 fn cropped_rows(rows: Str, keep_lines: Str = "") -> Text {
@@ -49,19 +44,19 @@ const walled = "........ ..B.%>A. ..@..%.. ........ ........"
 
 test "a row stays if a second trim would take a piece without it" {
   expect cropped_rows(walled) == "..... B.%>A @..%."
-  expect trimmed_of(scene_of("B.%>A @..%. ....."), []).taken.size == 1
+  expect trimmed_of(scene_of("B.%>A @..%. .....")).taken.size == 1
 }
 
 test "a cut may spoil a shortcut, if that makes its piece needed" {
   level = scene_of("...... .A.B.. .>>^.. ..@#.. ......")
-  expect trimmed_of(level, []).shortcuts.size == 1
+  expect trimmed_of(level).shortcuts.size == 1
   expect checked_crops([level]).map(cropped => cropped.shortcuts.size) == [0]
 }
 
 test "no row stays for the sake of a kept piece, or if a piece was undecided" {
   expect cropped_rows(walled, "keep 2 5") == "B.%>A @..%. ....."
 
-  var trimmed = trimmed_of(scene_of(walled), [])
+  var trimmed = trimmed_of(scene_of(walled))
   trimmed.undecided.push(trimmed.left.remove(1))
   expect rows_of(crop(trimmed, [], Limits {}).level) == "B.%>A @..%. ....."
 }
@@ -127,11 +122,11 @@ fn small_levels(count: Int) -> List<Scene> {
 fn checked_crops(levels: [Scene]) -> List<Cropped> {
   var checked = List<Cropped>()
   for level in levels {
-    trimmed = trimmed_of(level, [])
+    trimmed = trimmed_of(level)
     rows = plain_crop(trimmed.level) else continue
     cropped = crop(trimmed, [], Limits.of(none))
     expect rows_of(cropped.level) == rows and cropped.undecided == []
-    expect trimmed_of(cropped.level, []).taken == []
+    expect trimmed_of(cropped.level).taken == []
     checked.push(cropped)
   }
 
@@ -174,10 +169,10 @@ test "within any limit, the level is as long and as bare of pieces, and is cropp
   limits = each(Limits.of(1), Limits.of(12), Limits { room: Room { bytes: 4000 } })
   var undecided = 0
   for level in small_levels(100) + [scene_of(walled)] {
-    trimmed = trimmed_of(level, [])
+    trimmed = trimmed_of(level)
     cropped = crop(trimmed, [], limits)
     expect plain_search(cropped.level) == plain_search(level)
-    expect trimmed_of(cropped.level, []).taken == []
+    expect trimmed_of(cropped.level).taken == []
     if cropped.undecided.is_empty() { expect cropped.margin == crop(trimmed, [], Limits {}).margin }
     undecided += cropped.undecided.size
   }

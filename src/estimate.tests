@@ -1,5 +1,4 @@
-import random
-import ./samples { plain_moves, random_level, scene_of }
+import ./samples { plain_moves, random_level, random_walk, scene_of }
 import ./scene { Scene }
 
 fn estimate_for(level: Scene, now: Scene) -> Int {
@@ -23,15 +22,11 @@ test "no move of the plain rules lowers it by more than 1, and a win needs no mo
   (width, height) = each((5, 4), (7, 6), (12, 10))
   level = random_level(seed, width, height, 5)
   start = level.settled() catch _ { return }
-  var rng = random.new(seed), now = start
-  for _ in 0..20 {
-    moves = plain_moves(now)
-    for (_, next) in moves {
+  for now in random_walk(start, seed, 20) {
+    for (_, next) in plain_moves(now) {
       expect estimate_for(level, next) >= estimate_for(level, now) - 1
       if next.is_won() { expect estimate_for(level, next) == 0 }
     }
-
-    now = if moves.is_empty() { start } else { moves[rng.below(moves.size)].1 }
   }
 }
 

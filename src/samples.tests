@@ -1,8 +1,12 @@
-// Levels for the tests of several modules.
+// Levels and helpers for the tests of several modules.
 import random
 import ./drawing
 import ./grid { Cell, Direction }
+import ./keep { Rectangle }
 import ./scene { Caterpillar, Move, Scene, Side, Thing }
+import ./search { Limits }
+import ./solver { Piece }
+import ./trimming { Trimmed }
 
 // Reads a drawing whose rows are separated by spaces.
 pub fn scene_of(rows: Str) -> Scene { drawing.parse(rows.replace(" ", "\n")) }
@@ -12,6 +16,15 @@ pub fn rows_of(level: Scene) -> Text { drawing.draw(level).trim().replace("\n", 
 pub fn start_of(level: Scene) -> (List<Cell>, List<Cell>)? {
   start = level.settled() catch _ { return none }
   (start.body(:a).list(), start.body(:b).list())
+}
+
+// The limits are only for the trim, and not for solving the level first.
+pub fn trimmed_of(level: Scene, kept: [Rectangle] = [], limits: Limits = Limits {}) -> Trimmed {
+  :solved(solution) = solver.solve(level, Limits {}).outcome else panic("it has a solution")
+  var told = List<Piece>()
+  trimmed = trimming.trim(level, kept, solution, limits, piece => { told.push(piece) })
+  expect told == trimmed.taken
+  trimmed
 }
 
 // Lets the leaves spread over all but the scenery, and returns the letters that are left.
@@ -135,6 +148,17 @@ pub fn plain_moves(now: Scene) -> List<(Move, Scene)> {
   }
 
   moves
+}
+
+// Lists the scenes that random moves pass through. It starts again wherever no move is left.
+pub fn random_walk(start: Scene, seed: u64, length: Size) -> List<Scene> {
+  var rng = random.new(seed), walk: List<Scene> = [start]
+  while walk.size < length {
+    moves = plain_moves(walk[walk.size - 1])
+    walk.push(if moves.is_empty() { start } else { moves[rng.below(moves.size)].1 })
+  }
+
+  walk
 }
 
 // The fewest moves that win, or else how many states there are, if A and B count as the same.

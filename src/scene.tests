@@ -1,13 +1,11 @@
-import ./drawing
+import ./samples { rows_of, scene_of }
 
 // Plays moves such as "A> B^" on a scene whose rows are separated by spaces, and draws it that way.
 fn play(rows: Str, moves: Str) -> Text {
   var now = scene_of(rows).settled()
   for move in moves_of(moves) { now = now.after(move) }
-  drawing.draw(now).trim_end().replace("\n", " ")
+  rows_of(now)
 }
-
-fn scene_of(rows: Str) -> Scene { drawing.parse(rows.replace(" ", "\n")) }
 
 fn moves_of(words: Str) -> List<Move> {
   words.words().map(word => Move {

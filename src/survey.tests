@@ -1,5 +1,4 @@
-import random
-import ./samples { Kind, plain_moves, random_level, scene_of }
+import ./samples { Kind, random_level, random_walk, scene_of }
 import ./search { Limits, Origin }
 
 // What a search for a shortcut found, and how many states it took with and without the survey.
@@ -66,8 +65,7 @@ test "a state touches each piece that someone would fall without, whatever has b
   level = each(Kind.several_leaves, :some_food, :unshadowed_food).level(seed)
   layout = Layout.of(level)
   start = level.settled() catch _ { return }
-  var rng = random.new(seed), now = start
-  for _ in 0..20 {
+  for now in random_walk(start, seed, 20) {
     state = layout.terrain.state_of<1>(now) else panic("it's at rest")
     var touched = List<Int>()
     for body in state.bodies { layout.each_touched(body, cell => touched.push(cell)) }
@@ -75,9 +73,6 @@ test "a state touches each piece that someone would fall without, whatever has b
       if thing is :food | :leaf or touched.has(layout.terrain.number_of(piece)) { continue }
       expect now.without(piece).settled() == now.without(piece)
     }
-
-    moves = plain_moves(now)
-    now = if moves.is_empty() { start } else { moves[rng.below(moves.size)].1 }
   }
 }
 

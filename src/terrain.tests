@@ -1,5 +1,4 @@
-import random
-import ./samples { plain_moves, random_level, scene_of }
+import ./samples { plain_moves, random_level, random_walk, scene_of }
 
 // Encodes a scene as it stands, so that a fall that the plain rules didn't make is noticed.
 fn encoded<n, m>(terrain: Terrain<n>, scene: Scene) -> State<m> {
@@ -23,13 +22,10 @@ fn check_walk<n, m>(level: Scene, seed: u64) {
 
   expect terrain.state_of<m>(level) == encoded<n, m>(terrain, start)
 
-  var rng = random.new(seed), now = start
-  for _ in 0..40 {
+  for now in random_walk(start, seed, 40) {
     var fast = List<(Move, State<m>)>()
     terrain.each_move(encoded<n, m>(terrain, now), (move, next) => fast.push((move, next)))
-    plain = plain_moves(now)
-    expect fast == plain.map(((move, next)) => (move, encoded<n, m>(terrain, next)))
-    now = if plain.is_empty() { start } else { plain[rng.below(plain.size)].1 }
+    expect fast == plain_moves(now).map(((move, next)) => (move, encoded<n, m>(terrain, next)))
   }
 }
 

@@ -3,15 +3,7 @@ import ./grid { Cell }
 import ./keep { Span }
 import ./room { Room }
 import ./samples {
-  Kind, plain_search, plain_search_within, random_level, rows_of, scene_of, start_of,
-}
-
-fn trimmed_within(level: Scene, limits: Limits, kept: [Rectangle] = []) -> Trimmed {
-  :solved(solution) = solver.solve(level, Limits {}).outcome else panic("it has a solution")
-  var told = List<Piece>()
-  trimmed = trim(level, kept, solution, limits, piece => { told.push(piece) })
-  expect told == trimmed.taken
-  trimmed
+  Kind, plain_search, plain_search_within, random_level, rows_of, scene_of, start_of, trimmed_of,
 }
 
 fn places(pieces: [Piece]) -> List<(Int, Int)> {
@@ -52,10 +44,10 @@ fn checked_trims(levels: [Scene]) -> List<Trimmed> {
     (picture, taken) = plain_trim(level, row) else continue
     columns = Span { first: 1, last: level.width }
     kept = [Rectangle { rows: Span { first: row, last: row }, columns }]
-    trimmed = trimmed_within(level, Limits.of(none), kept)
+    trimmed = trimmed_of(level, kept, Limits.of(none))
     expect drawing.draw(trimmed.level) == picture and places(trimmed.taken) == taken
     expect trimmed.left == solver.unkept_pieces(trimmed.level, kept) and trimmed.undecided == []
-    expect trimmed_within(drawing.parse(picture), Limits.of(none), kept).taken == []
+    expect trimmed_of(drawing.parse(picture), kept, Limits.of(none)).taken == []
     checked.push(trimmed)
   }
 
@@ -81,7 +73,7 @@ test "it agrees with a plain trim on larger levels, with several leaves and much
 }
 
 test "a wall that blocks a shortcut stays" {
-  trimmed = trimmed_within(scene_of("..#...@ ...#.*. >AB<..# #######"), Limits {})
+  trimmed = trimmed_of(scene_of("..#...@ ...#.*. >AB<..# #######"))
   expect rows_of(trimmed.level) == "......@ ...#... >AB<... .##.#.#"
   expect trimmed.solution.size == 17
 }
@@ -89,7 +81,7 @@ test "a wall that blocks a shortcut stays" {
 test "a piece that a caterpillar starts on stays, even if the level is as long without it" {
   level = scene_of("A...B #...# ..@.. #####")
   expect plain_search(level.without(Cell { column: 0, row: 1 })) == plain_search(level)
-  expect rows_of(trimmed_within(level, Limits {}).level) == "A...B #...# ..@.. .#.#."
+  expect rows_of(trimmed_of(level).level) == "A...B #...# ..@.. .#.#."
 }
 
 test "within any limit, what goes could be spared, and what's left and decided can't be" {
@@ -100,7 +92,7 @@ test "within any limit, what goes could be spared, and what's left and decided c
     answer = plain_search(level)
     if answer is not :fewest_moves(_) { continue }
 
-    trimmed = trimmed_within(level, limits)
+    trimmed = trimmed_of(level, limits: limits)
     expect plain_search(trimmed.level) == answer and start_of(trimmed.level) == start_of(level)
     expect places(trimmed.taken + trimmed.left + trimmed.undecided).sorted()
       == places(solver.pieces(level))
