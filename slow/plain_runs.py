@@ -6,9 +6,7 @@ import random
 import sys
 
 sys.path.insert(0, str(pathlib.Path(__file__).parent.parent / "test"))
-from measuring import check_plain_run
-
-UNSOLVABLE, GAVE_UP = 1, 3
+from program import GAVE_UP, UNSOLVABLE, check_plain_run
 
 
 # The leaf is under the floor, too far from the one hole in it. The store is sealed food, in rows,

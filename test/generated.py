@@ -4,16 +4,15 @@
 # Each is run again beside a walled-off store of food, which changes no move. With that much food
 # the program can't use the lanes, the survey or the sweep, so the terrain makes every move, and
 # those are proved. The two runs have to give the same verdicts, or count the same states.
-import os
 import random
 import re
-import subprocess
 import sys
+
+from program import GAVE_UP, SOLVED, UNSOLVABLE, run
 
 WIDTH, HEIGHT = 13, 8
 STORE = "#" + "*" * 9  # This is added to each row. The sweep takes at most 64 pieces of food.
 STATES_BEFORE_SWEEP = 200_000
-SOLVED, UNSOLVABLE, GAVE_UP = 0, 1, 3
 
 
 def draw_level(seed):
@@ -37,14 +36,9 @@ def with_leaf_out_of_reach(rows):
     return [row.replace("@", "#") + end for row, end in zip(rows, shaft)] + ["@" + "." * (WIDTH + 1)]
 
 
-def run(rows, options=("--max-states", "2500000")):
-    done = subprocess.run(
-        [os.environ["PROGRAM"], *options],
-        input="\n".join(rows),
-        stdout=subprocess.PIPE,
-        text=True,
-    )
-    return done.returncode, done.stdout
+def answer(rows, options=("--max-states", "2500000")):
+    done = run("\n".join(rows), *options)
+    return done.exit_code, done.stdout + done.stderr
 
 
 # Leaves out what depends on how ties are broken, and the store's own pieces.
@@ -57,15 +51,15 @@ def findings(exit_code, output):
 
 # Returns the first run's exit code and output.
 def compare(rows):
-    exit_code, output = run(rows)
+    exit_code, output = answer(rows)
     if exit_code != GAVE_UP:
         fast = findings(exit_code, output)
-        slow = findings(*run([row + STORE for row in rows]))
+        slow = findings(*answer([row + STORE for row in rows]))
         if exit_code not in (SOLVED, UNSOLVABLE) or fast != slow:
             sys.exit("\n".join([*rows, f"gave {fast}", f"but beside the store it gave {slow}"]))
 
     # The limit can stop the sweep before it has counted the states.
-    if exit_code == UNSOLVABLE and run(rows, options=()) != (exit_code, output):
+    if exit_code == UNSOLVABLE and answer(rows, options=()) != (exit_code, output):
         sys.exit("\n".join([*rows, "gave another answer with no limit"]))
     return exit_code, output
 

@@ -1,5 +1,5 @@
 #!/usr/bin/env python3
 # Checks that the built program, $PROGRAM, gives up by itself on a level that would take over 8 GB.
-from measuring import LEVELS, check_plain_run
+from program import GAVE_UP, LEVELS, check_plain_run
 
-check_plain_run("larder", (LEVELS / "larder.txt").read_text(), 3, "Undecided: gave up after ")
+check_plain_run("larder", (LEVELS / "larder.txt").read_text(), GAVE_UP, "Undecided: gave up after ")

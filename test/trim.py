@@ -1,23 +1,17 @@
 #!/usr/bin/env python3
 # Trims and crops the sample levels and the largest inputs with the built program, $PROGRAM.
-import os
-import subprocess
 import sys
 
-from measuring import LEVELS
+from program import LEVELS, SOLVED, run
 
 ALL, AFTER_FIRST, BEFORE_LAST = slice(None), slice(1, None), slice(None, -1)
-
-
-def run(text, *options):
-    return subprocess.run([os.environ["PROGRAM"], *options], input=text, capture_output=True)
 
 
 # Returns the number of moves, and the drawing of where the caterpillars start, with no pieces. The
 # limit is several times the states that these levels' solutions take.
 def moves_and_start(text):
     done = run(text, "--solve-only", "--frames", "--max-states", "2000000")
-    if done.returncode != 0:
+    if done.exit_code != SOLVED:
         return None
     start = done.stdout.split(b"\nStart\n")[1].split(b"\n\n")[0]
     return done.stdout.split(b" (")[0], start.translate(bytes.maketrans(b"#%*", b"..."))
@@ -54,8 +48,8 @@ def crop_by_hand(text):
 
 def check(name, text, expected, counts, *options):
     done = run(text, "--trim", *options)
-    if done.returncode != 0 or done.stdout != expected or counts.encode() not in done.stderr:
-        sys.exit(f"{name} exited with {done.returncode}: {done.stdout[:5000]} {done.stderr[-500:]}")
+    if done.exit_code != SOLVED or done.stdout != expected or counts.encode() not in done.stderr:
+        sys.exit(f"{name} exited with {done.exit_code}: {done.stdout[:5000]} {done.stderr[-500:]}")
 
 
 for name in ["trunk", "orchard", "ledges", "canopy", "crossing"]:
