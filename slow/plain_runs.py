@@ -2,28 +2,22 @@
 # Runs the built program, $PROGRAM, with no --max-states, on drawn levels that fill memory in each
 # way that it can. None may take 8 GB, and those that fit in 4 GB have to be decided.
 import pathlib
-import random
 import sys
 
 sys.path.insert(0, str(pathlib.Path(__file__).parent.parent / "test"))
 from program import GAVE_UP, UNSOLVABLE, check_plain_run
+from scattering import Dice, floor_over_a_leaf
 
 
-# The leaf is under the floor, too far from the one hole in it. The store is sealed food, in rows,
-# which makes each state longer.
+# The leaf is out of reach. The store is sealed food, in rows, which makes each state longer.
 def draw_level(seed, width, height, bark, food, lengths, store=0):
-    rng = random.Random(seed)
-
-    def below(n):
-        return int(rng.random() * n)  # Only `random` is the same in every version of Python.
-
+    dice = Dice(seed)
     rows = [["."] * width for _ in range(height - 2)]
     for symbol, count in [("%", bark), ("*", food)]:
-        for _ in range(count):
-            rows[below(height - 2)][below(width - 1)] = symbol
+        dice.scatter(rows, symbol, count, width - 1, height - 2)
     bodies = ">" * (lengths[0] - 1) + "A." + ">" * (lengths[1] - 1) + "B"
     rows[-1][: len(bodies)] = bodies
-    rows += ["#" * (width - 1) + ".", "@" + "." * (width - 1)]
+    rows += floor_over_a_leaf(width)
     return with_store(["".join(row) for row in rows], store)
 
 

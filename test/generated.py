@@ -4,11 +4,11 @@
 # Each is run again beside a walled-off store of food, which changes no move. With that much food
 # the program can't use the lanes, the survey or the sweep, so the terrain makes every move, and
 # those are proved. The two runs have to give the same verdicts, or count the same states.
-import random
 import re
 import sys
 
 from program import GAVE_UP, SOLVED, UNSOLVABLE, run
+from scattering import Dice
 
 WIDTH, HEIGHT = 13, 8
 STORE = "#" + "*" * 9  # This is added to each row. The sweep takes at most 64 pieces of food.
@@ -16,17 +16,12 @@ STATES_BEFORE_SWEEP = 200_000
 
 
 def draw_level(seed):
-    rng = random.Random(seed)
-
-    def below(n):
-        return int(rng.random() * n)  # Only `random` is the same in every version of Python.
-
+    dice = Dice(seed)
     rows = [["."] * WIDTH for _ in range(HEIGHT - 1)]
-    rows.append(["." if 6 < column and below(4) == 0 else "#" for column in range(WIDTH)])
-    for symbol, count in [("#", 5), ("%", 2 + below(4)), ("*", 1 + below(5)), ("@", 2)]:
-        for _ in range(count):
-            rows[below(2 if symbol == "@" else HEIGHT - 2)][below(WIDTH)] = symbol
-    rows[-2][:6] = [">A.>>B", "A...B<", ">>AB<<"][below(3)]
+    rows.append(["." if 6 < column and dice.below(4) == 0 else "#" for column in range(WIDTH)])
+    for symbol, count in [("#", 5), ("%", 2 + dice.below(4)), ("*", 1 + dice.below(5)), ("@", 2)]:
+        dice.scatter(rows, symbol, count, WIDTH, 2 if symbol == "@" else HEIGHT - 2)
+    rows[-2][:6] = [">A.>>B", "A...B<", ">>AB<<"][dice.below(3)]
     return ["".join(row) for row in rows]
 
 

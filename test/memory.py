@@ -1,11 +1,11 @@
 #!/usr/bin/env python3
 # Checks the peak resident memory of the built program, $PROGRAM, on tens of millions of states, and
 # that --max-states limits it on levels of every size.
-import random
 import sys
 import tempfile
 
 from program import GAVE_UP, LEVELS, MEASURED_CORES, SOLVED, TROUBLE, UNSOLVABLE, run
+from scattering import Dice, floor_over_a_leaf
 
 # Each limit is in MB, and is a little over what was measured, which is in README.md.
 CASES = [
@@ -27,21 +27,16 @@ CASES = [
 MAX_STATES, BYTES_PER_STATE = 2_000_000, 140
 
 
-# The leaf is under the floor, too far from the one hole in it. A state takes at most two words.
+# The leaf is out of reach. A state takes at most two words.
 def draw_level(seed):
-    rng = random.Random(seed)
-
-    def below(n):
-        return int(rng.random() * n)  # Only `random` is the same in every version of Python.
-
+    dice = Dice(seed)
     width, height = [(18, 12), (32, 20), (48, 30), (64, 64)][seed % 4]
     rows = [["."] * width for _ in range(height - 2)]
-    for symbol, count in [("%", width * height // (8 + below(40))), ("*", below(13))]:
-        for _ in range(count):
-            rows[below(height - 2)][below(width)] = symbol
-    bodies = ">" * (3 + below(6)) + "A." + ">" * below(5) + "B"
+    for symbol, count in [("%", width * height // (8 + dice.below(40))), ("*", dice.below(13))]:
+        dice.scatter(rows, symbol, count, width, height - 2)
+    bodies = ">" * (3 + dice.below(6)) + "A." + ">" * dice.below(5) + "B"
     rows[-1][: len(bodies)], rows[-1][-3:] = bodies, "..."
-    rows += ["#" * (width - 1) + ".", "@" + "." * (width - 1)]
+    rows += floor_over_a_leaf(width)
     return "\n".join("".join(row) for row in rows)
 
 
