@@ -1,13 +1,10 @@
 #!/bin/sh
 set -e
-# Runs the built program, $PROGRAM, on tens of millions of states, and on the largest scenes.
+# Runs the built program, $PROGRAM, on the large example levels, and on the largest scenes.
 levels=$(dirname "$0")/../levels
 
 "$PROGRAM" --solve-only "$levels/canopy.txt" > out
 grep -q '^The shortest solution takes 34 moves (39,080 states searched)' out
-
-"$PROGRAM" "$levels/out_of_reach.txt" > out || [ $? = 1 ]
-grep -q '^No solution (96,545,724 states searched)' out
 
 # These verdicts came from a breadth-first search for each piece. They leave out the moves and the
 # count of states, which depend on how a search breaks ties.
@@ -18,10 +15,6 @@ done
 
 # Those don't depend on the number of cores, though.
 STET_CORES=1 "$PROGRAM" "$levels/crossing.txt" | diff - crossing.out
-
-# This body is too long for the sweep, so the search has to store each state.
-"$PROGRAM" --max-states 25000000 "$levels/coiled.txt" > out || [ $? = 3 ]
-grep -q '^Undecided: gave up after 25,0..,... states' out
 
 repeat() { printf "%$2s" '' | tr ' ' "$1"; }
 

@@ -1,22 +1,24 @@
 #!/usr/bin/env python3
 # Checks the peak resident memory of the built program, $PROGRAM, on tens of millions of states, and
 # that --max-states limits it on levels of every size.
+import re
 import sys
 import tempfile
 
 from program import GAVE_UP, LEVELS, MEASURED_CORES, SOLVED, TROUBLE, UNSOLVABLE, run
 from scattering import Dice, floor_over_a_leaf
 
-# Each limit is in MB, and is a little over what was measured, which is in README.md.
+# Each has a pattern for the start of the output, and a limit in MB, which is a little over what was
+# measured.
 CASES = [
-    # The search stores each state in one word.
-    ("coiled", ["--max-states", "25000000"], GAVE_UP, "Undecided: gave up after 25,0", 800),
+    # A body is too long for the sweep, so the search stores each state, in one word.
+    ("coiled", ["--max-states", "25000000"], GAVE_UP, "Undecided: gave up after 25,0..,... states", 800),
     # It stores each in two, and several more are waiting for each that it has searched.
-    ("larder", ["--max-states", "20000000"], GAVE_UP, "Undecided: gave up after 20,0", 2000),
+    ("larder", ["--max-states", "20000000"], GAVE_UP, "Undecided: gave up after 20,0..,... states", 2000),
     # The sweep counts the states without storing them.
-    ("out_of_reach", [], UNSOLVABLE, "No solution (96,545,724 states searched)", 250),
+    ("out_of_reach", [], UNSOLVABLE, r"No solution \(96,545,724 states searched\)", 250),
     # The sweep would find far more states than the limit allows.
-    ("forest", ["--max-states", "1000000"], GAVE_UP, "Undecided: gave up after 1,0", 110),
+    ("forest", ["--max-states", "1000000"], GAVE_UP, "Undecided: gave up after 1,0..,... states", 110),
     # Many pieces are judged side by side.
     ("detour", [], SOLVED, "The shortest solution takes 67 moves", 350),
     # Many searches follow one another.
@@ -48,7 +50,7 @@ def was_searched_in_vain(done):
 for name, options, expected_code, headline, limit in CASES:
     done = run((LEVELS / f"{name}.txt").read_text(), *options, cores=MEASURED_CORES)
     print(f"{name}: {done.peak_mb} MB")
-    if done.exit_code != expected_code or not done.stdout.startswith(headline):
+    if done.exit_code != expected_code or not re.match(headline, done.stdout):
         sys.exit(f"{name} exited with {done.exit_code}, and printed:\n{done.stdout}{done.stderr}")
     if done.peak_mb > limit:
         sys.exit(f"{name} took {done.peak_mb} MB, and may take only {limit}")
