@@ -3,8 +3,8 @@
 part proofs/cropping
 
 import ./drawing
-import ./grid { Cell, Edge, Margin }
-import ./keep { Rectangle, is_kept }
+import ./grid { Edge, Margin }
+import ./keep { Rectangle }
 import ./model { Model, Spot }
 import ./scene { Caterpillar, Move, Scene }
 import ./search { Limits, Outcome }
@@ -20,7 +20,7 @@ pub data Cropped {
   undecided: List<Edge> = [],  // At these, a search gave up on the next row or column.
 }
 
-type Fate = goes(Cropped) | stays | undecided
+type Cut = goes(Cropped) | stays | undecided
 
 pub fn crop(trimmed: Trimmed, kept: [Rectangle], limits: Limits) -> Cropped {
   proved require trimmed.level.is_solved_by(trimmed.solution)
@@ -64,7 +64,7 @@ pub fn crop(trimmed: Trimmed, kept: [Rectangle], limits: Limits) -> Cropped {
 }
 
 // Tries the next row or column at this edge. `whole` is the level before anything was cut.
-fn Cropped.cut(self, edge: Edge, whole: Scene, kept: [Rectangle], limits: Limits) -> Fate {
+fn Cropped.cut(self, edge: Edge, whole: Scene, kept: [Rectangle], limits: Limits) -> Cut {
   claim if result is :goes(smaller) { smaller.is_faithful_to(whole, @solution.size) }
 
   // A row or column whose loss would wall someone off is never cut, and never undecided.

@@ -2,7 +2,7 @@
 // an arrow for each segment, which points at the segment ahead of it.
 import ./grid { Cell, Direction, Margin }
 import ./keep
-import ./scene { Caterpillar, Scene, Side, Thing, max_cells }
+import ./scene { Caterpillar, Dimension, Scene, Thing, max_cells }
 
 const air: u8 = '.'
 const byte_order_mark = "\u{feff}"
@@ -55,7 +55,7 @@ pub fn parse(drawing: Str) -> Scene {
   }
 
   if not marks.things.any((_, thing) => thing is :leaf) { fail DrawingError.no_leaf }
-  Scene.new(Side(rows[0].size), Side(rows.size), marks.things, a, b)
+  Scene.new(Dimension(rows[0].size), Dimension(rows.size), marks.things, a, b)
 }
 
 // The line has no spaces around it.

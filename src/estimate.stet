@@ -5,7 +5,7 @@
 // estimate by more than 1. The search relies on that to find a shortest solution.
 part proofs/estimate
 
-import ./body { Body, number_of, step_adds_stride }
+import ./body { Body, number_of }
 import ./grid { Direction }
 import ./model { Model, Spot }
 import ./scene { Move }

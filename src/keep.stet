@@ -40,12 +40,12 @@ fn parse_line(line: Str, level: Scene) -> Rectangle {
   Rectangle { rows: parse_span(rows, level.height), columns: parse_span(columns, level.width) }
 }
 
-fn parse_span(word: Str, side: Int) -> Span {
+fn parse_span(word: Str, size: Int) -> Span {
   (from, to) = word.cut('-')
   first = from.parse_digits(10) else fail Mistake.malformed
   last = (to else from).parse_digits(10) else fail Mistake.malformed
   if first > last { fail Mistake.backward }
-  if first < 1 or last > side { fail Mistake.outside }
+  if first < 1 or last > size { fail Mistake.outside }
   Span { first, last }
 }
 

@@ -1,7 +1,7 @@
 // The rules of the puzzle as README.md gives them. None of this runs. The plain rules and the
 // bitboards are each proved against it, so it mustn't call their code.
 import ./grid { Cell, Direction, Margin }
-import ./scene { Caterpillar, Move, Side, Thing }
+import ./scene { Caterpillar, Dimension, Move, Thing }
 
 // A cell, which may be any distance outside the scene.
 pub spec data Spot { column: Int, row: Int }
@@ -23,8 +23,8 @@ pub spec fn Spot.is_beside(self, other: Spot) -> Bool {
 
 // A body goes from the head to the tail, and is empty once it has reached a leaf.
 pub spec data Model {
-  width: Side,
-  height: Side,
+  width: Dimension,
+  height: Dimension,
   things: SpecMap<Cell, Thing>,
   a: List<Spot>,
   b: List<Spot>,

@@ -132,7 +132,7 @@ fn Phase.exits(self, take by_thing: List<Meals>, eater: Size, other: Size) -> Li
     exits.push(Entrance {
       phase: Phase.new(uneaten, length, other),
       eater: length,
-      meals: meals.trimmed(),
+      meals: meals.shrunk(),
     })
   }
 

@@ -33,6 +33,6 @@ pub fn Room.share(self, portion: Int, whole: Int) -> Room {
 pub inline fn with_slack(bytes: Int) -> Int { bytes + min(bytes / 3, huge_page_bytes) }
 
 // Frees a short list's spare capacity, which `with_slack` undercounts where thousands are kept.
-pub fn trim<T>(edit list: List<T>, item_bytes: Int) {
+pub fn shrink<T>(edit list: List<T>, item_bytes: Int) {
   if item_bytes * list.size < long_list_bytes { list.shrink_to_fit() }
 }

@@ -3,7 +3,7 @@ import random
 import ./drawing
 import ./grid { Cell, Direction }
 import ./keep { Rectangle }
-import ./scene { Caterpillar, Move, Scene, Side, Thing }
+import ./scene { Caterpillar, Dimension, Move, Scene, Thing }
 import ./search { Limits }
 import ./solver { Piece }
 import ./trimming { Trimmed }
@@ -51,8 +51,8 @@ pub data Mix {
 // Scatters things around two crooked caterpillars, which often start in the air or on each other.
 pub fn random_level(
   seed: u64,
-  width: Side,
-  height: Side,
+  width: Dimension,
+  height: Dimension,
   longest: Int,
   mix: Mix = Mix {},
 ) -> Scene {
@@ -84,8 +84,8 @@ pub fn random_level(
 }
 
 // The kinds of level that the fast code treats differently.
-pub table Kind | width: Side | height: Side | longest: Int | leaves: Size | most_food: Size
-    | food_in_20: Size {
+pub table Kind | width: Dimension | height: Dimension | longest: Int | leaves: Size
+    | most_food: Size | food_in_20: Size {
   several_leaves        | 9  | 6  | 4 | 3 | 3  | 2
   some_food             | 6  | 5  | 2 | 2 | 8  | 5
   unshadowed_food       | 4  | 8  | 1 | 1 | 11 | 8

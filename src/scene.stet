@@ -7,7 +7,8 @@ import ./model { Model, Spot }
 // The size of the largest bitboard.
 pub const max_cells = 4096
 
-pub type Side = Int where 1 <= it <= max_cells
+// A width or a height.
+pub type Dimension = Int where 1 <= it <= max_cells
 
 pub table Thing | symbol: u8 {
   rock          | '#'
@@ -23,8 +24,8 @@ pub table Caterpillar | symbol: u8 {
 
 // A body lists its cells from the head to the tail. It's empty once it has reached the leaf.
 pub type Scene {
-  pub readonly width: Side,
-  pub readonly height: Side,
+  pub readonly width: Dimension,
+  pub readonly height: Dimension,
   pub readonly things: Map<Cell, Thing>,
   a: List<Cell>,
   b: List<Cell>,
@@ -38,8 +39,8 @@ pub type Scene {
   claim every cell, _ in @things { 0 <= cell.column < @width and 0 <= cell.row < @height }
 
 pub fn Scene.new(
-  width: Side,
-  height: Side,
+  width: Dimension,
+  height: Dimension,
   take things: Map<Cell, Thing>,
   take a: List<Cell>,
   take b: List<Cell>,
@@ -96,8 +97,8 @@ pub fn Scene.without(self, place: Cell) -> Scene {
 pub fn Scene.cropped(self, margin: Margin) -> Scene? {
   claim if result is some(rest) { rest.model().is_crop_of(@model(), margin) }
 
-  width = try Side.of(@width - margin.left - margin.right)
-  height = try Side.of(@height - margin.top - margin.bottom)
+  width = try Dimension.of(@width - margin.left - margin.right)
+  height = try Dimension.of(@height - margin.top - margin.bottom)
   a = @a.map(cell => cell.cropped(margin))
   b = @b.map(cell => cell.cropped(margin))
   var things = Map<Cell, Thing>()

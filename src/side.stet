@@ -26,9 +26,9 @@ pub fn Meals.bytes(self) -> Int {
   with_slack(row_bytes * @rows.size) + with_slack(pair_bytes * @pairs.size)
 }
 
-pub fn Meals.trimmed(take self) -> Meals {
-  room.trim(edit @rows, row_bytes)
-  room.trim(edit @pairs, pair_bytes)
+pub fn Meals.shrunk(take self) -> Meals {
+  room.shrink(edit @rows, row_bytes)
+  room.shrink(edit @pairs, pair_bytes)
   self
 }
 

@@ -23,11 +23,11 @@ import ./terrain { Terrain }
 const states_between_checks = 1024
 
 // How much less a state costs than the level's solution. It's 0 for a state that isn't cheaper.
-type Margin = u8
+type Saving = u8
 
 // What's known of the states in one of the frontier's shards.
 type Part {
-  margins: List<Margin>,  // By slot.
+  savings: List<Saving>,  // By slot.
   // For each cell of scenery, the slots of the states that it may matter to.
   touching: List<List<u32>>,
   bytes: Int,
@@ -57,7 +57,7 @@ pub type Survey {
 pub fn Survey.of(level: Scene, take frontier: Frontier, room: Room = unlimited) -> Survey? {
   (first_cost, shortest) = (frontier.first_cost(), frontier.cost)
   layout = Layout.of(level)
-  if layout.packing.words > 1 or Margin.of(shortest - first_cost) is none { return none }
+  if layout.packing.words > 1 or Saving.of(shortest - first_cost) is none { return none }
   if u32.of(frontier.states()) is none { return none }
 
   share = room.less(frontier.bytes()).share(1, shard_count)
@@ -125,17 +125,17 @@ fn Part.of(layout: Layout, frontier: Frontier, shard: Int, room: Room) -> Part {
   var bytes: Int = seen.slot_count()
   room.check(bytes)
 
-  var margins = List.filled(seen.slot_count(), Margin(0))
+  var savings = List.filled(seen.slot_count(), Saving(0))
   frontier.each_round_of(shard, (keys, cost) => {
-    margin = Margin(frontier.cost - cost)
-    if margin > 0 {
-      seen.each_slot_of(keys, (_, slot) => { margins[slot] = margin })
+    saving = Saving(frontier.cost - cost)
+    if saving > 0 {
+      seen.each_slot_of(keys, (_, slot) => { savings[slot] = saving })
     }
   })
 
   var touching = List.filled(layout.walls.size, List<u32>())
-  for slot, margin in margins {
-    if margin == 0 { continue }
+  for slot, saving in savings {
+    if saving == 0 { continue }
     for body in layout.packing.unpack<1>([seen.word_at(slot)]).bodies {
       layout.each_touched(body, cell => {
         touching[cell].push(u32(slot))
@@ -146,7 +146,7 @@ fn Part.of(layout: Layout, frontier: Frontier, shard: Int, room: Room) -> Part {
     room.check(bytes)
   }
 
-  Part { margins, touching, bytes }
+  Part { savings, touching, bytes }
 }
 
 // Lists the states that the moves lead to which only a missing piece of scenery allows. They're
@@ -183,9 +183,9 @@ fn Survey.departures_from<n, m>(
     if i % states_between_checks == 0 { room.check(children.bytes()) }
 
     state = rest.packing.unpack<m>([@sets[shard].word_at(slot)])
-    margin = @parts[shard].margins[slot]
+    saving = @parts[shard].savings[slot]
 
-    moves = @shortest - margin - rest.estimate.of_state(state)
+    moves = @shortest - saving - rest.estimate.of_state(state)
     if not state.bodies.all(body => rest.terrain.is_held_by_scenery(body)) {
       fallen = rest.terrain.settled(state) else continue
       if fallen != state {
@@ -198,7 +198,7 @@ fn Survey.departures_from<n, m>(
     for who, body in state.bodies {
       direction = rest.terrain.direction_between(body.head, gap) else continue
       step_cost = 1 + Int(rest.estimate.by_cell[gap]) - rest.estimate.by_cell[body.head]
-      if body.is_home() or step_cost >= margin { continue }
+      if body.is_home() or step_cost >= saving { continue }
 
       next = rest.terrain.after(state, Move { who: Caterpillar.all[who], direction }) else continue
       extra = moves + 1 + rest.estimate.of_state(next) - @first_cost
@@ -212,11 +212,11 @@ fn Survey.departures_from<n, m>(
 
 // Removes the keys of the states that the level's search reached at this cost or less.
 pub fn Survey.drop_known(self, shard: Int, cost: Int, edit keys: List<u64>) {
-  margins = @parts[shard].margins
+  savings = @parts[shard].savings
   var unknown = List.filled(keys.size, u64(0)), count = 0
   @sets[shard].each_slot_of(keys, (key, slot) => {
     unknown[count] = key
-    count += Int(margins[slot] < @shortest - cost)
+    count += Int(savings[slot] < @shortest - cost)
   })
 
   unknown.truncate(count)
