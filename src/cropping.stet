@@ -6,11 +6,11 @@ import ./drawing
 import ./grid { Edge, Margin }
 import ./keep { Rectangle }
 import ./model { Model, Spot }
-import ./scene { Caterpillar, Move, Scene }
+import ./scene { Move, Scene }
 import ./search { Limits, Outcome }
 import ./solver { Piece }
 import ./trimming { Shortcut, Trimmed }
-import ./walls
+import ./walls { walls_someone_off }
 
 pub data Cropped {
   level: Scene,
@@ -88,7 +88,7 @@ fn Cropped.cut(self, edge: Edge, whole: Scene, kept: [Rectangle], limits: Limits
   no_longer = Limits { ..limits, max_moves: @solution.size }
   solution = match solve_again(level, @solution, no_longer) {
     :solved(moves) if moves.size == @solution.size => moves
-    :solved(_) | :unsolvable => return :stays
+    :solved(_) | :unsolvable(_) => return :stays
     :gave_up => return :undecided
   }
 
@@ -111,7 +111,7 @@ fn Cropped.cut(self, edge: Edge, whole: Scene, kept: [Rectangle], limits: Limits
     match solve_again(rest, shortcut.moves, no_longer) {
       :solved(moves) if moves.size == solution.size => return :stays
       :solved(moves) => shortcuts.push(Shortcut { ..shortcut, moves })
-      :unsolvable => {}
+      :unsolvable(_) => {}
       :gave_up => return :undecided
     }
   }
@@ -124,8 +124,7 @@ fn solve_again(level: Scene, known: List<Move>, limits: Limits) -> Outcome {
   claim if result is :solved(moves) { level.is_solved_by(moves) }
 
   if level.is_solved_by(known) { return :solved(known) }
-  if not walls.walled_off(level).is_empty() { return :unsolvable }
-  solver.solve(level, limits).outcome
+  solver.solve_with_wall_check(level, limits).outcome
 }
 
 // Returns the trimmed level's text without what was cut. `kept` is what that text keeps.
@@ -152,18 +151,15 @@ pub spec fn Cropped.is_faithful_to(self, whole: Scene, moves: Int) -> Bool {
     and @level.model().is_crop_of(whole.model(), @margin)
 }
 
-spec fn walls_someone_off(level: Scene) -> Bool {
-  any who: Caterpillar { walls.has_no_path(level.model(), who) }
-}
-
 // `rest` is the level without the piece. Either it has a shortcut that's listed for the next cut,
-// or someone is walled off in it, or a search of it for this many moves found none.
+// or someone falls out of it or is walled off, or a search of it for this many moves found none.
 spec fn still_has_to_stay(piece: Piece, rest: Scene, shortcuts: [Shortcut], moves: Int) -> Bool {
   (any shortcut in shortcuts {
     shortcut.piece == piece and shortcut.moves.size != moves and rest.is_solved_by(shortcut.moves)
   })
+    or rest.model().settled() is none
     or walls_someone_off(rest)
     or any solver.solve(searched, asked, _, _) returned found {
-      identical(searched, rest) and asked.max_moves == moves and found.outcome is :unsolvable
+      identical(searched, rest) and asked.max_moves == moves and found.outcome is :unsolvable(_)
     }
 }

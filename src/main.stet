@@ -15,7 +15,6 @@ import ./scene { Move, Scene }
 import ./search { Findings, Limits }
 import ./solver { Piece, Verdict }
 import ./trimming { Trimmed }
-import ./walls
 
 // This leaves the largest scene 256 bytes a cell, for comments and indents.
 const max_level_bytes = 1 << 20
@@ -83,14 +82,8 @@ fn run(source: [u8], level: Scene, kept: [Rectangle], options: Options) -> Exit 
     every who in named { level.model().is_stranded(who) }
   }
 
-  walled_off = walls.walled_off(level)
-  if not walled_off.is_empty() and not search.falls_out_at_start(level) {
-    print_headline(report.walled_off(walled_off), options)
-    return :unsolvable
-  }
-
   limits = Limits.of(options.max_states)
-  var findings = solver.solve(level, limits)
+  var findings = solver.solve_with_wall_check(level, limits)
   if options.trim and findings.outcome is :solved(solution) {
     findings.frontier = none  // Each piece's search may need all the memory.
     return trim(source, level, kept, solution, limits, options.crop)
@@ -99,7 +92,7 @@ fn run(source: [u8], level: Scene, kept: [Rectangle], options: Options) -> Exit 
   print_headline(report.headline(findings), options)
   moves = match findings.outcome {
     :solved(moves) => moves
-    :unsolvable => return :unsolvable
+    :unsolvable(_) => return :unsolvable
     :gave_up => return :undecided
   }
 

@@ -11,14 +11,14 @@ pub fn headline(findings: Findings) -> Text {
   states = findings.states.with_commas() + if findings.states == 1 { " state" } else { " states" }
   match findings.outcome {
     :solved(moves) => "The shortest solution takes {move_count(moves)} ({states} searched).\n"
-    // Otherwise there would be at least the state that it starts in.
-    :unsolvable if findings.states == 0 => "No solution: a caterpillar falls out at the start.\n"
-    :unsolvable => "No solution ({states} searched).\n"
+    :unsolvable(:falls_out) => "No solution: a caterpillar falls out at the start.\n"
+    :unsolvable(:walled_off(caterpillars)) => walled_off(caterpillars)
+    :unsolvable(:out_of_states) => "No solution ({states} searched).\n"
     :gave_up => "Undecided: gave up after {states}.\n"
   }
 }
 
-pub fn walled_off(caterpillars: [Caterpillar]) -> Text {
+fn walled_off(caterpillars: [Caterpillar]) -> Text {
   require not caterpillars.is_empty()
 
   names = caterpillars.map(who => "{Char(who.symbol)}").join(" and ")

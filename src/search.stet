@@ -7,6 +7,7 @@
 // turns with a sweep, which can count them all much sooner.
 import ./frontier { Frontier }
 import ./grid { Cell }
+import ./no_solution { Reason }
 import ./puzzle { Children, Puzzle }
 import ./room { Room, default_bytes, unlimited }
 import ./scene { Move, Scene }
@@ -17,7 +18,7 @@ import ./terrain { State, Terrain }
 // This much of the sweep's budget takes about as long as expanding one state.
 const sweep_budget_per_state = 250
 
-pub type Outcome = solved(List<Move>) | unsolvable | gave_up
+pub type Outcome = solved(List<Move>) | unsolvable(Reason) | gave_up
 
 // A solution comes with the states that were searched for it.
 pub data Findings { outcome: Outcome, states: Int, frontier: Frontier? = none }
@@ -49,13 +50,15 @@ pub data Pace {
   sweep_share: Int = 16,  // After that, the sweep gets about this many times the search's own time.
 }
 
-// Finds a shortest solution.
+// Finds a shortest solution. It doesn't check for walls.
 pub fn search(
   level: Scene,
   limits: Limits,
   pace: Pace = Pace {},
   origin: Origin? = none,
 ) -> Findings {
+  claim result.outcome is not :unsolvable(:walled_off(_))
+
   // Each size of bitboard and of body gets its own machine code.
   cells = level.width * level.height
   length = level.longest_possible_body()
@@ -68,33 +71,28 @@ pub fn search(
   search_sized<2, 1>(level, limits, pace, origin)
 }
 
-// A search of such a level ends at once, with no states.
-pub fn falls_out_at_start(level: Scene) -> Bool {
-  claim result == (level.model().settled() is none)
-
-  Terrain.of<64>(level).state_of<128>(level) is none
-}
-
 fn search_sized<n, m>(
   level: Scene,
   limits: Limits,
   pace: Pace,
   origin: Origin? = none,
 ) -> Findings {
+  claim result.outcome is not :unsolvable(:walled_off(_))
+
   // A limit is never a reason to say that there's no solution. Someone has to fall out at the
   // start, or else the search or the sweep has to run out of states.
-  claim if result.outcome is :unsolvable and limits.max_moves is none {
-    level.model().settled() is none
-      or last Frontier.advance returned false
-      or last swept_without_a_win returned some(_)
+  claim if result.outcome is :unsolvable(:falls_out) { level.model().settled() is none }
+  claim if result.outcome is :unsolvable(:out_of_states) and limits.max_moves is none {
+    last Frontier.advance returned false or last swept_without_a_win returned some(_)
   }
 
   puzzle = Puzzle.of<n, m>(level)
+  start = puzzle.terrain.state_of<m>(level)
+    else return Findings { outcome: :unsolvable(:falls_out), states: 0 }
   if origin is some(known) and rules_out_a_win(puzzle, known, limits, pace) is some(states) {
-    return Findings { outcome: :unsolvable, states }
+    return Findings { outcome: :unsolvable(:out_of_states), states }
   }
 
-  start = puzzle.terrain.state_of<m>(level) else return Findings { outcome: :unsolvable, states: 0 }
   first = Children { by_extra_cost: [puzzle.key_of(start)] }
   var frontier = Frontier.new(puzzle.packing.words, puzzle.estimate.of_state(start), [first])
   var sweep = if limits.max_moves is none { Sweep.of(level) } else { none }
@@ -120,13 +118,13 @@ fn search_sized<n, m>(
 
     sweep_limits = Limits { ..limits, room: spare }
     if swept_without_a_win(edit sweep, pace.sweep_time(states), sweep_limits) is some(all) {
-      return Findings { outcome: :unsolvable, states: all }
+      return Findings { outcome: :unsolvable(:out_of_states), states: all }
     }
 
     if not frontier.advance() { break }
   }
 
-  Findings { outcome: :unsolvable, states: frontier.states() }
+  Findings { outcome: :unsolvable(:out_of_states), states: frontier.states() }
 }
 
 // Searches only what the missing piece changes. If that shows that there's no solution within the

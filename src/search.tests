@@ -14,7 +14,7 @@ fn answer_of(level: Scene, findings: Findings) -> PlainAnswer {
       expect level.is_solved_by(moves)
       :fewest_moves(moves.size)
     }
-    :unsolvable => :no_win_among(findings.states)
+    :unsolvable(_) => :no_win_among(findings.states)
     :gave_up => panic("there was no limit")
   }
 }
@@ -83,20 +83,22 @@ test "the sweep is dropped if it needs more time than the limit is worth, or fin
 }
 
 test "a level is unsolvable if someone falls out at the start" {
-  expect search(scene_of("AB@ .##"), Limits {}) == Findings { outcome: :unsolvable, states: 0 }
+  expect search(scene_of("AB@ .##"), Limits {})
+    == Findings { outcome: :unsolvable(:falls_out), states: 0 }
 }
 
 test "it gives up only once it's over its limit" {
   level = scene_of("....#@ >A>B#. ######")
   all = search(level, Limits {})
-  expect all.outcome == :unsolvable and search(level, Limits { max_states: all.states }) == all
+  expect all.outcome == :unsolvable(:out_of_states)
+    and search(level, Limits { max_states: all.states }) == all
   expect search(level, Limits { max_states: all.states - 1 }).outcome == :gave_up
 }
 
 test "a limit on the moves rules out just the solutions that are longer" {
   level = random_level(u64(each(0..150)), 7, 5, 4)
   fewest = fewest_moves(level) else return
-  expect search(level, Limits { max_moves: fewest - 1 }).outcome == :unsolvable
+  expect search(level, Limits { max_moves: fewest - 1 }).outcome == :unsolvable(:out_of_states)
   expect search(level, Limits { max_moves: fewest + each(0, 1, 2) }).outcome is :solved(moves)
     and moves.size == fewest
 }

@@ -2,6 +2,7 @@
 import parallel
 import ./grid { Cell, Direction }
 import ./keep { Rectangle, is_kept }
+import ./no_solution
 import ./room { assumed_cores }
 import ./scene { Move, Scene, Thing }
 import ./search { Findings, Limits, Origin, Pace }
@@ -29,6 +30,7 @@ pub fn solve(
   origin: Origin? = none,
 ) -> Findings {
   claim if result.outcome is :solved(moves) { level.is_solved_by(moves) }
+  claim result.outcome is not :unsolvable(:walled_off(_))
 
   findings = search.search(level, limits, pace, origin)
   if findings.outcome is :solved(moves) and not level.is_solved_by(moves) {
@@ -36,6 +38,19 @@ pub fn solve(
   }
 
   findings
+}
+
+// Searches only if nobody falls out or is walled off. This is for the level as it was drawn, and
+// for a cut. A missing piece gets no check for walls, and one would change the answers under a low
+// limit on states.
+pub fn solve_with_wall_check(level: Scene, limits: Limits) -> Findings {
+  claim if result.outcome is :solved(moves) { level.is_solved_by(moves) }
+  claim if result.outcome is :unsolvable(:walled_off(named)) {
+    every who in named { level.model().is_stranded(who) }
+  }
+
+  reason = no_solution.evident_reason(level) else return solve(level, limits)
+  Findings { outcome: :unsolvable(reason), states: 0 }
 }
 
 // One cell of scenery or food.
@@ -153,7 +168,7 @@ fn judge(
     any solve(searched, asked, _, _) returned found {
       identical(searched, level.without(piece.cell))
         and asked.max_moves is none
-        and found.outcome is :unsolvable
+        and found.outcome is :unsolvable(_)
     }
   }
 
@@ -162,7 +177,7 @@ fn judge(
     any solve(searched, asked, _, _) returned found {
       identical(searched, level.without(piece.cell))
         and (found.outcome == :solved(moves)
-          or (found.outcome is :unsolvable and asked.max_moves == moves.size - 1))
+          or (found.outcome is :unsolvable(_) and asked.max_moves == moves.size - 1))
     }
   }
 
@@ -180,7 +195,7 @@ fn judge(
 
   match solve(rest, Limits { ..limits, max_moves }, piece_pace, origin).outcome {
     :solved(moves) => :unnecessary(moves)
-    :unsolvable => if best is some(moves) { :unnecessary(moves) } else { :needed }
+    :unsolvable(_) => if best is some(moves) { :unnecessary(moves) } else { :needed }
     :gave_up => :undecided
   }
 }

@@ -105,7 +105,7 @@ fn fate_of(level: Scene, piece: Piece, solution: List<Move>, limits: Limits) -> 
     any solver.solve(searched, asked, _, _) returned found {
       identical(searched, rest)
         and (found.outcome == :solved(moves)
-          or (found.outcome is :unsolvable and asked.max_moves == moves.size - 1))
+          or (found.outcome is :unsolvable(_) and asked.max_moves == moves.size - 1))
     }
   }
 
@@ -116,7 +116,7 @@ fn fate_of(level: Scene, piece: Piece, solution: List<Move>, limits: Limits) -> 
     any solver.solve(searched, asked, _, _) returned found {
       identical(searched, level.without(piece.cell))
         and ((found.outcome is :solved(moves) and moves.size != solution.size)
-          or (found.outcome is :unsolvable and asked.max_moves == solution.size))
+          or (found.outcome is :unsolvable(_) and asked.max_moves == solution.size))
     }
   }
 
@@ -130,7 +130,7 @@ fn fate_of(level: Scene, piece: Piece, solution: List<Move>, limits: Limits) -> 
   max_moves = if still_works { solution.size - 1 } else { solution.size }
   match solver.solve(rest, Limits { ..limits, max_moves }).outcome {
     :solved(moves) => if moves.size == solution.size { :goes(rest, moves) } else { :stays(moves) }
-    :unsolvable => if still_works { :goes(rest, solution) } else { :stays(none) }
+    :unsolvable(_) => if still_works { :goes(rest, solution) } else { :stays(none) }
     :gave_up => :undecided
   }
 }

@@ -65,6 +65,10 @@ fn open_neighbors(level: Scene, cell: Cell) -> List<Cell> {
   Direction.all.map(direction => cell.step(direction)).filter(next => level.is_open(next))
 }
 
+pub spec fn walls_someone_off(level: Scene) -> Bool {
+  any who: Caterpillar { has_no_path(level.model(), who) }
+}
+
 // Its head is in a pen, so every path from there to a leaf crosses rock, bark or the edge.
 pub spec fn has_no_path(now: Model, who: Caterpillar) -> Bool {
   now.body(who).size > 0
