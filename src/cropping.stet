@@ -6,9 +6,10 @@ import ./drawing
 import ./grid { Edge, Margin }
 import ./keep { Rectangle }
 import ./model { Model, Spot }
+import ./pieces { Piece }
 import ./scene { Move, Scene }
 import ./search { Limits, Outcome }
-import ./solver { Piece }
+import ./solver
 import ./trimming { Shortcut, Trimmed }
 import ./walls { walls_someone_off }
 

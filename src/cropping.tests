@@ -1,4 +1,5 @@
 import ./drawing
+import ./pieces { pieces_of }
 import ./room { Room }
 import ./samples {
   Kind, heads_left_by_a_flood, plain_search, plain_search_within, random_level, rows_of, scene_of,
@@ -75,7 +76,7 @@ fn without_edge(rows: [Text], edge: Edge) -> List<Text>? {
 
 fn has_a_spare_piece(level: Scene) -> Bool? {
   answer = plain_search(level)
-  for piece in solver.pieces(level) {
+  for piece in pieces_of(level) {
     rest = level.without(piece.cell)
     if start_of(rest) == start_of(level) and (try plain_search_within(rest, 5000)) == answer {
       return true

@@ -6,14 +6,16 @@ import cli
 import io
 import system
 import tasks
+import ./audit { Verdict }
 import ./cropping
 import ./drawing
 import ./keep { Rectangle }
+import ./pieces { Piece }
 import ./report
 import ./room
 import ./scene { Move, Scene }
 import ./search { Findings, Limits }
-import ./solver { Piece, Verdict }
+import ./solver
 import ./trimming { Trimmed }
 
 // This leaves the largest scene 256 bytes a cell, for comments and indents.
@@ -98,7 +100,7 @@ fn run(source: [u8], level: Scene, kept: [Rectangle], options: Options) -> Exit 
 
   io.write_stdout(report.move_list(moves))
   if options.frames { io.write_stdout(report.frames(level, moves)) }
-  if options.solve_only { :solved } else { audit(level, kept, moves.size, findings, limits) }
+  if options.solve_only { :solved } else { print_audit(level, kept, moves.size, findings, limits) }
 }
 
 // With --trim, standard output gets nothing but a level.
@@ -109,7 +111,7 @@ fn print_headline(line: Str, options: Options) {
 fn print_aside(lines: Str) { io.print_error(lines.trim_suffix("\n")) }
 
 // A piece can take a long search, so the verdicts are printed as they come.
-fn audit(
+fn print_audit(
   level: Scene,
   kept: [Rectangle],
   shortest: Int,
@@ -118,7 +120,7 @@ fn audit(
 ) -> Exit {
   io.write_stdout(report.audit_heading)
   var verdicts = List<(Piece, Verdict)>()
-  solver.judge_each(level, kept, findings, limits, (piece, verdict) => {
+  audit.judge_each(level, kept, findings, limits, (piece, verdict) => {
     io.write_stdout(report.verdict_line(piece, verdict, shortest))
     verdicts.push((piece, verdict))
   })

@@ -1,10 +1,11 @@
 // The wording of all that the command says of a level.
+import ./audit { Verdict }
 import ./cropping { Cropped }
 import ./drawing
 import ./grid { Margin }
+import ./pieces { Piece, pieces_of }
 import ./scene { Caterpillar, Move, Scene }
 import ./search { Findings }
-import ./solver { Piece, Verdict }
 import ./trimming { Trimmed }
 
 pub fn headline(findings: Findings) -> Text {
@@ -74,7 +75,7 @@ pub fn audit_summary(level: Scene, verdicts: [(Piece, Verdict)], shortest: Int) 
   needed = verdicts.count(((_, verdict)) => verdict is :needed)
   undecided = verdicts.count(((_, verdict)) => verdict is :undecided)
   unnecessary = verdicts.size - needed - undecided
-  kept = solver.pieces(level).size - verdicts.size
+  kept = pieces_of(level).size - verdicts.size
   ending = if kept == 0 { "" } else { ", {kept} kept" }
   counts = "Pieces: {needed} needed, {unnecessary} unnecessary, {undecided} undecided{ending}.\n"
   if needed == verdicts.size { return counts }
@@ -97,7 +98,7 @@ pub fn taken_line(piece: Piece) -> Text { "Took away {name_of(piece)}\n" }
 // Names the undecided pieces, and counts them all.
 pub fn trim_summary(trimmed: Trimmed) -> Text {
   (taken, left, undecided) = (trimmed.taken.size, trimmed.left.size, trimmed.undecided.size)
-  kept = solver.pieces(trimmed.level).size - left - undecided
+  kept = pieces_of(trimmed.level).size - left - undecided
   counts = "{taken} taken away, {left} left, {kept} kept, {undecided} undecided"
   lines = trimmed.undecided.map(piece => "{name_of(piece)} {gave_up}\n").join("")
   "{lines}Pieces: {counts}. It still takes {move_count(trimmed.solution)}.\n"

@@ -3,9 +3,10 @@ import random
 import ./drawing
 import ./grid { Cell, Direction }
 import ./keep { Rectangle }
+import ./pieces { Piece }
 import ./scene { Caterpillar, Dimension, Move, Scene, Thing }
 import ./search { Limits }
-import ./solver { Piece }
+import ./solver
 import ./trimming { Trimmed }
 
 // Reads a drawing whose rows are separated by spaces.

@@ -1,27 +1,7 @@
-// The answers that a designer is given. The search proposes them, and the plain rules check them.
-import parallel
-import ./grid { Cell, Direction }
-import ./keep { Rectangle, is_kept }
+// Solves a level. The search proposes a solution, and the plain rules check it.
 import ./no_solution
-import ./room { assumed_cores }
-import ./scene { Move, Scene, Thing }
+import ./scene { Scene }
 import ./search { Findings, Limits, Origin, Pace }
-import ./survey { Survey }
-
-// A few pieces are judged side by side, while their searches are small. Those that store more
-// states than this, or outgrow a core's share of the room, start again and take turns, so that only
-// one large search is in memory.
-const small_search = 5_000_000
-const pieces_at_once = 24
-
-// A piece can take many times the states that its level did, so that has to leave room to spare.
-const room_to_spare = 16
-
-// Each piece plays back the known solutions, so their number mustn't grow with the pieces.
-const max_known = 24
-
-// Most pieces can be spared, and then the sweep's time is wasted.
-const piece_pace = Pace { states_before_sweep: 40_000, sweep_share: 1 }
 
 pub fn solve(
   level: Scene,
@@ -51,166 +31,4 @@ pub fn solve_with_wall_check(level: Scene, limits: Limits) -> Findings {
 
   reason = no_solution.evident_reason(level) else return solve(level, limits)
   Findings { outcome: :unsolvable(reason), states: 0 }
-}
-
-// One cell of scenery or food.
-pub data Piece { cell: Cell, thing: Thing }
-
-// An unnecessary piece comes with the shortest solution of the level without it.
-pub type Verdict = unnecessary(List<Move>) | needed | undecided
-
-// Lists all the scenery and food, in reading order.
-pub fn pieces(level: Scene) -> List<Piece> {
-  claim every piece: Piece {
-    result.has(piece) == (piece.thing is not :leaf and level.things.get(piece.cell) == piece.thing)
-  }
-
-  level.things
-    .filter_map((cell, thing) => if thing is :leaf { none } else { Piece { cell, thing } })
-    .sorted_by(piece => (piece.cell.row, piece.cell.column))
-}
-
-pub fn unkept_pieces(level: Scene, kept: [Rectangle]) -> List<Piece> {
-  claim every piece: Piece { result.has(piece) == is_unkept_piece(level, kept, piece) }
-
-  pieces(level).filter(piece => not keep.covers(kept, piece.cell))
-}
-
-pub spec fn is_unkept_piece(level: Scene, kept: [Rectangle], piece: Piece) -> Bool {
-  piece.thing is not :leaf
-    and level.things.get(piece.cell) == piece.thing
-    and not is_kept(kept, piece.cell)
-}
-
-// Judges every piece that isn't kept, given the findings that solved the level.
-// It tells each verdict in reading order, without waiting for any large search that comes later.
-pub fn judge_each<E>(
-  level: Scene,
-  kept: [Rectangle],
-  take solved: Findings,
-  limits: Limits,
-  tell: fn(Piece, Verdict) fails E,
-  small: Int = small_search,
-) {
-  // A piece is never told with another's solution.
-  claim before announce(piece, verdict, _) {
-    if verdict is :unnecessary(moves) { level.without(piece.cell).is_solved_by(moves) }
-  }
-
-  // The scenery and food that's kept is left out, and no other.
-  claim before announce(piece, _, _) { not is_kept(kept, piece.cell) }
-  claim every piece: Piece {
-    if succeeds and is_unkept_piece(level, kept, piece) { announce(piece) called }
-  }
-
-  Findings { outcome, states, frontier } = take solved
-  :solved(solution) = outcome else panic("only a level with a solution is judged")
-  survey = if take frontier is some(searched) {
-    Survey.of(level, searched, limits.room)
-  } else {
-    none
-  }
-
-  alone = Limits { ..limits, room: limits.room.less(survey?.bytes() else 0) }
-  side_by_side = Limits { ..alone, max_stored: small, room: alone.room.share(1, assumed_cores) }
-  var known: List<List<Move>> = [solution]
-  all = unkept_pieces(level, kept)
-  for first in 0..all.size by pieces_at_once {
-    invariant 1 <= known.size <= max_known
-
-    group = all[first..min(first + pieces_at_once, all.size)]
-    first_verdicts: List<Verdict> = if states > small / room_to_spare {
-      List.filled(group.size, :undecided)
-    } else {
-      parallel.map(group, piece => judge(level, piece, known, survey, side_by_side))
-    }
-
-    for i, piece in group {
-      invariant every told in 0..first + i { announce(all[told]) called }
-
-      var verdict = first_verdicts[i]
-      if verdict is :undecided { verdict = judge(level, piece, known, survey, alone) }
-
-      if verdict is :unnecessary(moves) { remember(edit known, moves) }
-      announce(piece, verdict, tell)
-    }
-  }
-}
-
-// Keeps the first solution, which is the level's own, and the latest of the others.
-fn remember(edit known: List<List<Move>>, take moves: List<Move>) {
-  claim if 1 <= old known.size <= max_known { 1 <= known.size <= max_known }
-
-  known.push_unique(moves)
-  if known.size > max_known { known.remove(1) }
-}
-
-// A claim can't name the calls of a parameter, so `judge_each` makes them all through this.
-fn announce<E>(piece: Piece, verdict: Verdict, tell: fn(Piece, Verdict) fails E) {
-  tell(piece, verdict)
-}
-
-// `known` has moves that may well work without the piece. The first is a shortest solution with it.
-fn judge(
-  level: Scene,
-  piece: Piece,
-  known: [List<Move>],
-  survey: Survey?,
-  limits: Limits,
-) -> Verdict {
-  proved require 1 <= known.size <= max_known
-
-  // Something is called unnecessary only if the level was solved again without it.
-  claim if result is :unnecessary(moves) { level.without(piece.cell).is_solved_by(moves) }
-
-  // It's called needed only if a search without it, for any number of moves, ran to its end.
-  claim if result is :needed {
-    any solve(searched, asked, _, _) returned found {
-      identical(searched, level.without(piece.cell))
-        and asked.max_moves is none
-        and found.outcome is :unsolvable(_)
-    }
-  }
-
-  // A search without it either found these moves, or looked for any fewer and found none.
-  claim if result is :unnecessary(moves) and not is_buried(level, piece) {
-    any solve(searched, asked, _, _) returned found {
-      identical(searched, level.without(piece.cell))
-        and (found.outcome == :solved(moves)
-          or (found.outcome is :unsolvable(_) and asked.max_moves == moves.size - 1))
-    }
-  }
-
-  rest = level.without(piece.cell)
-  if is_buried(level, piece) and rest.is_solved_by(known[0]) { return :unnecessary(known[0]) }
-
-  // If a known solution still works, the search only has to look for a shorter one.
-  best = shortest_that_solves(rest, known)
-  max_moves = best.map(moves => moves.size - 1)
-  origin = if survey is some(found) and piece.thing is not :food {
-    Origin { survey: found, piece: piece.cell }
-  } else {
-    none
-  }
-
-  match solve(rest, Limits { ..limits, max_moves }, piece_pace, origin).outcome {
-    :solved(moves) => :unnecessary(moves)
-    :unsolvable(_) => if best is some(moves) { :unnecessary(moves) } else { :needed }
-    :gave_up => :undecided
-  }
-}
-
-// Nothing can touch a piece that has only scenery and edges around it, so it changes no move.
-pub fn is_buried(level: Scene, piece: Piece) -> Bool {
-  Direction.all.all(direction => not level.is_open(piece.cell.step(direction)))
-}
-
-fn shortest_that_solves(level: Scene, known: [List<Move>]) -> List<Move>? {
-  claim if result is some(moves) { level.is_solved_by(moves) }
-
-  for moves in known.sorted_by(moves => moves.size) {
-    if level.is_solved_by(moves) { return moves }
-  }
-
-  none
 }

@@ -4,9 +4,10 @@ import ./drawing
 import ./grid { Cell }
 import ./keep { Rectangle, is_kept }
 import ./model { Model }
+import ./pieces { Piece, is_buried, is_unkept_piece, unkept_pieces }
 import ./scene { Caterpillar, Move, Scene }
 import ./search { Limits }
-import ./solver { Piece, is_unkept_piece }
+import ./solver
 
 // The pieces are those that aren't kept. Those that are still there are in reading order.
 pub data Trimmed {
@@ -68,11 +69,11 @@ fn Trimmed.make_pass<E>(edit self, kept: [Rectangle], limits: Limits, tell: fn(P
   @left.clear()
   @undecided.clear()
   @shortcuts.clear()
-  pieces = solver.unkept_pieces(@level, kept)
-  for tried, piece in pieces {
+  all = unkept_pieces(@level, kept)
+  for tried, piece in all {
     invariant @is_faithful_to(old @level, kept, old @solution.size)
     invariant if @taken.size == old @taken.size and @undecided.is_empty() {
-      identical(@level, old @level) and every i in 0..tried { has_to_stay(@level, pieces[i]) }
+      identical(@level, old @level) and every i in 0..tried { has_to_stay(@level, all[i]) }
     }
 
     match fate_of(@level, piece, @solution, limits) {
@@ -101,7 +102,7 @@ fn fate_of(level: Scene, piece: Piece, solution: List<Move>, limits: Limits) -> 
   }
 
   // A search without it either found these moves, or looked for any fewer and found none.
-  claim if result is :goes(rest, moves) and not solver.is_buried(level, piece) {
+  claim if result is :goes(rest, moves) and not is_buried(level, piece) {
     any solver.solve(searched, asked, _, _) returned found {
       identical(searched, rest)
         and (found.outcome == :solved(moves)
@@ -124,7 +125,7 @@ fn fate_of(level: Scene, piece: Piece, solution: List<Move>, limits: Limits) -> 
   if not start_alike(level, rest) { return :stays(none) }
 
   still_works = rest.is_solved_by(solution)
-  if still_works and solver.is_buried(level, piece) { return :goes(rest, solution) }
+  if still_works and is_buried(level, piece) { return :goes(rest, solution) }
 
   // A longer solution is no better than none, so the search needn't look for one.
   max_moves = if still_works { solution.size - 1 } else { solution.size }

@@ -1,6 +1,7 @@
 import ./drawing
 import ./grid { Cell }
 import ./keep { Span }
+import ./pieces { pieces_of }
 import ./room { Room }
 import ./samples {
   Kind, plain_search, plain_search_within, random_level, rows_of, scene_of, start_of, trimmed_of,
@@ -46,7 +47,7 @@ fn checked_trims(levels: [Scene]) -> List<Trimmed> {
     kept = [Rectangle { rows: Span { first: row, last: row }, columns }]
     trimmed = trimmed_of(level, kept, Limits.of(none))
     expect drawing.draw(trimmed.level) == picture and places(trimmed.taken) == taken
-    expect trimmed.left == solver.unkept_pieces(trimmed.level, kept) and trimmed.undecided == []
+    expect trimmed.left == unkept_pieces(trimmed.level, kept) and trimmed.undecided == []
     expect trimmed_of(drawing.parse(picture), kept, Limits.of(none)).taken == []
     checked.push(trimmed)
   }
@@ -95,7 +96,7 @@ test "within any limit, what goes could be spared, and what's left and decided c
     trimmed = trimmed_of(level, limits: limits)
     expect plain_search(trimmed.level) == answer and start_of(trimmed.level) == start_of(level)
     expect places(trimmed.taken + trimmed.left + trimmed.undecided).sorted()
-      == places(solver.pieces(level))
+      == places(pieces_of(level))
     expect places(trimmed.undecided).is_sorted()
     for piece in trimmed.left {
       rest = trimmed.level.without(piece.cell)

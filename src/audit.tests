@@ -1,4 +1,6 @@
 import ./drawing
+import ./grid { Cell }
+import ./pieces { pieces_of }
 import ./room { Room }
 import ./samples { Kind, plain_search, plain_search_within, random_level, scene_of }
 
@@ -30,8 +32,9 @@ fn judge_alone(level: Scene, piece: Piece, max_states: Int?) -> Verdict {
 test "each verdict agrees with a plain search of the redrawn level" {
   set_time_limit(120s)
   level = random_level(u64(each(0..60)), 5, 4, 3)
-  expect pieces(level).size == drawing.draw(level).bytes.count(symbol => symbol is '#' | '%' | '*')
-  for piece in pieces(level) { check_verdict(level, piece, judge_alone(level, piece, none)) }
+  expect pieces_of(level).size
+    == drawing.draw(level).bytes.count(symbol => symbol is '#' | '%' | '*')
+  for piece in pieces_of(level) { check_verdict(level, piece, judge_alone(level, piece, none)) }
 }
 
 test "the verdicts are right and in order, whether none, some or all of the searches are small" {
@@ -47,7 +50,7 @@ test "the verdicts are right and in order, whether none, some or all of the sear
     told.push(piece)
   }, small)
 
-  expect told == pieces(level)
+  expect told == pieces_of(level)
 }
 
 // Returns the verdicts that a plain search could check, each with the level's own number of moves.
@@ -99,7 +102,7 @@ test "food is needed if a caterpillar is too short for a gap without it" {
 
 test "a search that gives up calls a piece neither needed nor unnecessary" {
   level = scene_of(">A*...@B ###..###")
-  expect judge_alone(level, pieces(level)[0], 1) == :undecided
+  expect judge_alone(level, pieces_of(level)[0], 1) == :undecided
 }
 
 test "a piece is undecided if the search for a shortcut gives up, though a known solution works" {
@@ -112,7 +115,7 @@ test "a piece is undecided if the search for a shortcut gives up, though a known
 
 test "a known solution that can't be beaten decides a piece without a search" {
   level = scene_of(">A....@B ########")
-  expect judge_alone(level, pieces(level)[0], 1) is :unnecessary(moves) and moves.size == 6
+  expect judge_alone(level, pieces_of(level)[0], 1) is :unnecessary(moves) and moves.size == 6
 }
 
 test "the level's own solution is never forgotten, and the oldest of the others is" {
@@ -142,7 +145,7 @@ test "in any room, a piece is either undecided or judged rightly" {
 
 test "a piece that outgrows a core's share of the room is given all of it" {
   level = scene_of("........ >A*...@B ###..###")
-  food = pieces(level)[0]
+  food = pieces_of(level)[0]
   whole = Room { bytes: 5000 }
   expect solve(level.without(food.cell), Limits { room: whole.share(1, 4) }).outcome == :gave_up
 
