@@ -5,7 +5,7 @@ import ./pieces { Piece, is_buried, is_unkept_piece, unkept_pieces }
 import ./room { assumed_cores }
 import ./scene { Move, Scene }
 import ./search { Findings, Limits, Origin, Pace }
-import ./solver { solve }
+import ./solver { found_no_solution, found_none_shorter, solve_without }
 import ./survey { Survey }
 
 // A few pieces are judged side by side, while their searches are small. Those that store more
@@ -108,48 +108,23 @@ fn judge(
   claim if result is :unnecessary(moves) { level.without(piece.cell).is_solved_by(moves) }
 
   // It's called needed only if a search without it, for any number of moves, ran to its end.
-  claim if result is :needed {
-    any solve(searched, asked, _, _) returned found {
-      identical(searched, level.without(piece.cell))
-        and asked.max_moves is none
-        and found.outcome is :unsolvable(_)
-    }
-  }
+  claim if result is :needed { found_no_solution(level.without(piece.cell), none) }
 
-  // A search without it either found these moves, or looked for any fewer and found none.
+  // No shorter solution was found, unless the piece is buried and needs no search.
   claim if result is :unnecessary(moves) and not is_buried(level, piece) {
-    any solve(searched, asked, _, _) returned found {
-      identical(searched, level.without(piece.cell))
-        and (found.outcome == :solved(moves)
-          or (found.outcome is :unsolvable(_) and asked.max_moves == moves.size - 1))
-    }
+    found_none_shorter(level.without(piece.cell), moves)
   }
 
-  rest = level.without(piece.cell)
-  if is_buried(level, piece) and rest.is_solved_by(known[0]) { return :unnecessary(known[0]) }
-
-  // If a known solution still works, the search only has to look for a shorter one.
-  best = shortest_that_solves(rest, known)
-  max_moves = best.map(moves => moves.size - 1)
   origin = if survey is some(found) and piece.thing is not :food {
     Origin { survey: found, piece: piece.cell }
   } else {
     none
   }
 
-  match solve(rest, Limits { ..limits, max_moves }, piece_pace, origin).outcome {
+  any_length = Limits { ..limits, max_moves: none }
+  match solve_without(level, piece, known, any_length, piece_pace, origin) {
     :solved(moves) => :unnecessary(moves)
-    :unsolvable(_) => if best is some(moves) { :unnecessary(moves) } else { :needed }
+    :unsolvable(_) => :needed
     :gave_up => :undecided
   }
-}
-
-fn shortest_that_solves(level: Scene, known: [List<Move>]) -> List<Move>? {
-  claim if result is some(moves) { level.is_solved_by(moves) }
-
-  for moves in known.sorted_by(moves => moves.size) {
-    if level.is_solved_by(moves) { return moves }
-  }
-
-  none
 }

@@ -3,6 +3,7 @@ import ./grid { Cell }
 import ./pieces { pieces_of }
 import ./room { Room }
 import ./samples { Kind, plain_search, plain_search_within, random_level, scene_of }
+import ./solver { solve }
 
 // Takes a piece away as a designer would, by changing the drawing.
 fn redrawn_without(level: Scene, cell: Cell) -> Scene {

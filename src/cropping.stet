@@ -160,7 +160,5 @@ spec fn still_has_to_stay(piece: Piece, rest: Scene, shortcuts: [Shortcut], move
   })
     or rest.model().settled() is none
     or walls_someone_off(rest)
-    or any solver.solve(searched, asked, _, _) returned found {
-      identical(searched, rest) and asked.max_moves == moves and found.outcome is :unsolvable(_)
-    }
+    or solver.found_no_solution(rest, moves)
 }

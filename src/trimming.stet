@@ -101,13 +101,8 @@ fn fate_of(level: Scene, piece: Piece, solution: List<Move>, limits: Limits) -> 
       and have_one_start(level.model(), rest.model())
   }
 
-  // A search without it either found these moves, or looked for any fewer and found none.
   claim if result is :goes(rest, moves) and not is_buried(level, piece) {
-    any solver.solve(searched, asked, _, _) returned found {
-      identical(searched, rest)
-        and (found.outcome == :solved(moves)
-          or (found.outcome is :unsolvable(_) and asked.max_moves == moves.size - 1))
-    }
+    solver.found_none_shorter(rest, moves)
   }
 
   // Unless the start would move, it stays only if a search without it found another number of
@@ -124,14 +119,11 @@ fn fate_of(level: Scene, piece: Piece, solution: List<Move>, limits: Limits) -> 
   rest = level.without(piece.cell)
   if not start_alike(level, rest) { return :stays(none) }
 
-  still_works = rest.is_solved_by(solution)
-  if still_works and is_buried(level, piece) { return :goes(rest, solution) }
-
   // A longer solution is no better than none, so the search needn't look for one.
-  max_moves = if still_works { solution.size - 1 } else { solution.size }
-  match solver.solve(rest, Limits { ..limits, max_moves }).outcome {
+  no_longer = Limits { ..limits, max_moves: solution.size }
+  match solver.solve_without(level, piece, [solution], no_longer) {
     :solved(moves) => if moves.size == solution.size { :goes(rest, moves) } else { :stays(moves) }
-    :unsolvable(_) => if still_works { :goes(rest, solution) } else { :stays(none) }
+    :unsolvable(_) => :stays(none)
     :gave_up => :undecided
   }
 }
