@@ -57,23 +57,28 @@ pub fn judge_each<E>(
 
   alone = Limits { ..limits, room: limits.room.less(survey?.bytes() else 0) }
   side_by_side = Limits { ..alone, max_stored: small, room: alone.room.share(1, assumed_cores) }
+  are_searches_small = states <= small / room_to_spare
   var known: List<List<Move>> = [solution]
   all = unkept_pieces(level, kept)
   for first in 0..all.size by pieces_at_once {
     invariant 1 <= known.size <= max_known
 
     group = all[first..min(first + pieces_at_once, all.size)]
-    first_verdicts: List<Verdict> = if states > small / room_to_spare {
-      List.filled(group.size, :undecided)
-    } else {
+    first_tries: List<Verdict>? = if are_searches_small {
       parallel.map(group, piece => judge(level, piece, known, survey, side_by_side))
+    } else {
+      none
     }
 
     for i, piece in group {
       invariant every told in 0..first + i { announce(all[told]) called }
 
-      var verdict = first_verdicts[i]
-      if verdict is :undecided { verdict = judge(level, piece, known, survey, alone) }
+      // A search that gave up beside others may still end when it has all the room.
+      verdict = if first_tries is some(tries) and tries[i] is not :undecided {
+        tries[i]
+      } else {
+        judge(level, piece, known, survey, alone)
+      }
 
       if verdict is :unnecessary(moves) { remember(edit known, moves) }
       announce(piece, verdict, tell)
