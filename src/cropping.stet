@@ -75,10 +75,7 @@ fn Cropped.cut(self, edge: Edge, whole: Scene, kept: [Rectangle], limits: Limits
 
   // A cut never makes spare a piece that blocked a shortcut.
   claim if result is :goes(smaller) {
-    every shortcut in @shortcuts {
-      rest = smaller.level.without(shortcut.piece.cell.cropped(smaller.margin))
-      still_has_to_stay(shortcut.piece, rest, smaller.shortcuts, @solution.size)
-    }
+    every shortcut in @shortcuts { smaller.has_to_keep(shortcut.piece, smaller.shortcuts) }
   }
 
   margin = @margin.widened(edge)
@@ -94,30 +91,35 @@ fn Cropped.cut(self, edge: Edge, whole: Scene, kept: [Rectangle], limits: Limits
   }
 
   proof walls.solution_needs_paths(level, solution)
+  smaller = Cropped { ..self, level, solution, margin }
+  smaller.recheck_shortcuts(no_longer)
+}
 
-  // The cut mustn't leave a piece for a second trim to take. Only one that blocks a shortcut could
-  // become spare, as the level without it gets longer.
+// A cut mustn't leave a piece for a second trim to take. Only one that blocks a shortcut could
+// become spare, as the level without it gets longer. This level has just been cut, and still has
+// the shortcuts from before.
+fn Cropped.recheck_shortcuts(self, no_longer: Limits) -> Cut {
+  proved require no_longer.max_moves == @solution.size
+
+  claim if result is :goes(checked) {
+    identical(checked, Cropped { ..self, shortcuts: checked.shortcuts })
+      and every shortcut in @shortcuts { @has_to_keep(shortcut.piece, checked.shortcuts) }
+  }
+
   var shortcuts = List<Shortcut>()
   for tried, shortcut in @shortcuts {
-    invariant every earlier in @shortcuts[..tried] {
-      still_has_to_stay(
-        earlier.piece,
-        level.without(earlier.piece.cell.cropped(margin)),
-        shortcuts,
-        @solution.size,
-      )
-    }
+    invariant every earlier in @shortcuts[..tried] { @has_to_keep(earlier.piece, shortcuts) }
 
-    rest = level.without(shortcut.piece.cell.cropped(margin))
+    rest = @level.without(shortcut.piece.cell.cropped(@margin))
     match solve_again(rest, shortcut.moves, no_longer) {
-      :solved(moves) if moves.size == solution.size => return :stays
+      :solved(moves) if moves.size == @solution.size => return :stays
       :solved(moves) => shortcuts.push(Shortcut { ..shortcut, moves })
       :unsolvable(_) => {}
       :gave_up => return :undecided
     }
   }
 
-  :goes(Cropped { ..self, level, solution, shortcuts, margin })
+  :goes(Cropped { ..self, shortcuts })
 }
 
 // Searches only if the known moves no longer work, and nobody is walled off.
@@ -152,9 +154,11 @@ pub spec fn Cropped.is_faithful_to(self, whole: Scene, moves: Int) -> Bool {
     and @level.model().is_crop_of(whole.model(), @margin)
 }
 
-// `rest` is the level without the piece. Either it has a shortcut that's listed for the next cut,
-// or someone falls out of it or is walled off, or a search of it for this many moves found none.
-spec fn still_has_to_stay(piece: Piece, rest: Scene, shortcuts: [Shortcut], moves: Int) -> Bool {
+// Without the piece, either there's a shortcut that's listed for the next cut, or someone falls out
+// or is walled off, or a search for as many moves found none.
+spec fn Cropped.has_to_keep(self, piece: Piece, shortcuts: [Shortcut]) -> Bool {
+  rest = @level.without(piece.cell.cropped(@margin))
+  moves = @solution.size
   (any shortcut in shortcuts {
     shortcut.piece == piece and shortcut.moves.size != moves and rest.is_solved_by(shortcut.moves)
   })
