@@ -132,10 +132,10 @@ fn solve_again(level: Scene, known: List<Move>, limits: Limits) -> Outcome {
 
 // Returns the trimmed level's text without what was cut. `kept` is what that text keeps.
 pub fn Cropped.text(self, trimmed: [u8], kept: [Rectangle]) -> List<u8> {
-  claim trimming.reads_as(result, @level) and @keeps_as_before(result, kept)
+  claim drawing.reads_as(result, @level) and @keeps_as_before(result, kept)
 
   text = drawing.crop(trimmed, @margin)
-  if not trimming.reads_as(text, @level) or not @keeps_as_before(text, kept) {
+  if not drawing.reads_as(text, @level) or not @keeps_as_before(text, kept) {
     panic("the text isn't that of the cropped level")
   }
 

@@ -58,6 +58,11 @@ pub fn parse(drawing: Str) -> Scene {
   Scene.new(Dimension(rows[0].size), Dimension(rows.size), marks.things, a, b)
 }
 
+pub fn reads_as(text: [u8], level: Scene) -> Bool {
+  drawn = parse(text.utf8_lossy()) catch _ { return false }
+  drawn == level
+}
+
 // The line has no spaces around it.
 fn is_row(line: [u8]) -> Bool {
   not line.is_empty() and not line.starts_with(";") and not keep.is_keep_line(line)

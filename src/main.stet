@@ -145,12 +145,12 @@ fn trim(
       trimmed.is_faithful_to(level, kept, solution.size)
         and if should_crop {
           any cropping.Cropped.text(cropped, _, _) returned _ {
-            trimming.reads_as(text, cropped.level)
+            drawing.reads_as(text, cropped.level)
               and cropped.keeps_as_before(text, kept)
               and cropped.is_faithful_to(trimmed.level, solution.size)
           }
         } else {
-          trimming.reads_as(text, trimmed.level)
+          drawing.reads_as(text, trimmed.level)
         }
     }
   }

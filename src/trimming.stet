@@ -138,16 +138,11 @@ fn start_alike(one: Scene, other: Scene) -> Bool {
 
 // Returns the original level's text, without the pieces that were taken away.
 pub fn Trimmed.text(self, source: [u8]) -> List<u8> {
-  claim reads_as(result, @level)
+  claim drawing.reads_as(result, @level)
 
   erased = drawing.erase(source, @taken.map(piece => piece.cell))
-  if not reads_as(erased, @level) { panic("the text isn't that of the trimmed level") }
+  if not drawing.reads_as(erased, @level) { panic("the text isn't that of the trimmed level") }
   erased
-}
-
-pub fn reads_as(text: [u8], level: Scene) -> Bool {
-  drawn = drawing.parse(text.utf8_lossy()) catch _ { return false }
-  drawn == level
 }
 
 // It's solved in this many moves from the same start, and lacks only pieces that aren't kept.
