@@ -16,7 +16,7 @@ import ./room
 import ./scene { Move, Scene }
 import ./search { Findings, Limits }
 import ./solver
-import ./trimming { Trimmed }
+import ./trimming
 
 // This leaves the largest scene 256 bytes a cell, for comments and indents.
 const max_level_bytes = 1 << 20
@@ -86,29 +86,35 @@ fn run(source: [u8], level: Scene, kept: [Rectangle], options: Options) -> Exit 
 
   limits = Limits.of(options.max_states)
   var findings = solver.solve_with_wall_check(level, limits)
-  if options.trim and findings.outcome is :solved(solution) {
-    findings.frontier = none  // Each piece's search may need all the memory.
-    return trim(source, level, kept, solution, limits, options.crop)
+  match findings.outcome {
+    :unsolvable(_) | :gave_up => print_unsolved(findings, options)
+    :solved(solution) if options.trim => {
+      findings.frontier = none  // Each piece's search may need all the memory.
+      if options.crop {
+        print_cropped(source, level, kept, solution, limits)
+      } else {
+        print_trimmed(source, level, kept, solution, limits)
+      }
+    }
+    :solved(solution) => {
+      io.write_stdout(report.headline(findings))
+      io.write_stdout(report.move_list(solution))
+      if options.frames { io.write_stdout(report.frames(level, solution)) }
+      if options.solve_only {
+        :solved
+      } else {
+        print_audit(level, kept, solution.size, findings, limits)
+      }
+    }
   }
-
-  print_headline(report.headline(findings), options)
-  moves = match findings.outcome {
-    :solved(moves) => moves
-    :unsolvable(_) => return :unsolvable
-    :gave_up => return :undecided
-  }
-
-  io.write_stdout(report.move_list(moves))
-  if options.frames { io.write_stdout(report.frames(level, moves)) }
-  if options.solve_only { :solved } else { print_audit(level, kept, moves.size, findings, limits) }
 }
 
 // With --trim, standard output gets nothing but a level.
-fn print_headline(line: Str, options: Options) {
+fn print_unsolved(findings: Findings, options: Options) -> Exit {
+  line = report.headline(findings)
   if options.trim { print_aside(line) } else { io.write_stdout(line) }
+  if findings.outcome is :gave_up { :undecided } else { :unsolvable }
 }
-
-fn print_aside(lines: Str) { io.print_error(lines.trim_suffix("\n")) }
 
 // A piece can take a long search, so the verdicts are printed as they come.
 fn print_audit(
@@ -129,46 +135,61 @@ fn print_audit(
   if verdicts.any(((_, verdict)) => verdict is :undecided) { :undecided } else { :solved }
 }
 
-fn trim(
+fn print_trimmed(
   source: [u8],
   level: Scene,
   kept: [Rectangle],
   solution: List<Move>,
   limits: Limits,
-  should_crop: Bool,
 ) -> Exit {
   proved require level.is_solved_by(solution)
 
-  // What's printed is the text of a faithful trim, or of a faithful crop of that.
+  // What's printed is the text of a faithful trim.
+  claim before io.write_stdout(text) {
+    any trimming.Trimmed.text(trimmed, _) returned _ {
+      trimmed.is_faithful_to(level, kept, solution.size) and drawing.reads_as(text, trimmed.level)
+    }
+  }
+
+  trimmed = trimming.trim(level, kept, solution, limits, tell_taken)
+  print_level(trimmed.text(source), report.trim_summary(trimmed), trimmed.undecided.size)
+}
+
+fn print_cropped(
+  source: [u8],
+  level: Scene,
+  kept: [Rectangle],
+  solution: List<Move>,
+  limits: Limits,
+) -> Exit {
+  proved require level.is_solved_by(solution)
+
+  // What's printed is the text of a faithful crop of a faithful trim.
   claim before io.write_stdout(text) {
     any trimming.Trimmed.text(trimmed, _) returned _ {
       trimmed.is_faithful_to(level, kept, solution.size)
-        and if should_crop {
-          any cropping.Cropped.text(cropped, _, _) returned _ {
-            drawing.reads_as(text, cropped.level)
-              and cropped.keeps_as_before(text, kept)
-              and cropped.is_faithful_to(trimmed.level, solution.size)
-          }
-        } else {
-          drawing.reads_as(text, trimmed.level)
+        and any cropping.Cropped.text(cropped, _, _) returned _ {
+          drawing.reads_as(text, cropped.level)
+            and cropped.keeps_as_before(text, kept)
+            and cropped.is_faithful_to(trimmed.level, solution.size)
         }
     }
   }
 
-  trimmed =
-    trimming.trim(level, kept, solution, limits, piece => print_aside(report.taken_line(piece)))
-  if should_crop { return crop(trimmed.text(source), trimmed, kept, limits) }
-
-  print_aside(report.trim_summary(trimmed))
-  io.write_stdout(trimmed.text(source))
-  if trimmed.undecided.is_empty() { :solved } else { :undecided }
-}
-
-fn crop(text: [u8], trimmed: Trimmed, kept: [Rectangle], limits: Limits) -> Exit {
-  proved require trimmed.level.is_solved_by(trimmed.solution)
-
+  trimmed = trimming.trim(level, kept, solution, limits, tell_taken)
   cropped = cropping.crop(trimmed, kept, limits)
-  print_aside(report.crop_summary(trimmed, cropped))
-  io.write_stdout(cropped.text(text, kept))
-  if trimmed.undecided.is_empty() and cropped.undecided.is_empty() { :solved } else { :undecided }
+  text = cropped.text(trimmed.text(source), kept)
+  undecided = trimmed.undecided.size + cropped.undecided.size
+  print_level(text, report.crop_summary(trimmed, cropped), undecided)
 }
+
+fn tell_taken(piece: Piece) { print_aside(report.taken_line(piece)) }
+
+// The level is printed even if some of its pieces, rows or columns are undecided.
+fn print_level(text: [u8], summary: Str, undecided: Int) -> Exit {
+  print_aside(summary)
+  io.write_stdout(text)
+  if undecided == 0 { :solved } else { :undecided }
+}
+
+fn print_aside(lines: Str) { io.print_error(lines.trim_suffix("\n")) }
