@@ -3,7 +3,7 @@
 import ./bits { Bits }
 import ./board { Board, Fall, anchored, no_room }
 import ./body { Strides }
-import ./grid { Cell, Direction }
+import ./grid { Cell }
 import ./room { Room, unlimited }
 
 // A pose is a shape's index times the board's size, plus the head's cell. So falling a row adds 1.

@@ -13,7 +13,7 @@ import ./room { Room, default_bytes, unlimited }
 import ./scene { Move, Scene }
 import ./survey { Survey }
 import ./sweep { Sweep }
-import ./terrain { State, Terrain }
+import ./terrain { State }
 
 // This much of the sweep's budget takes about as long as expanding one state.
 const sweep_budget_per_state = 250
