@@ -22,8 +22,8 @@ pub fn solve(
 }
 
 // Searches only if nobody falls out or is walled off. This is for the level as it was drawn, and
-// for a cut. A missing piece gets no check for walls, and one would change the answers under a low
-// limit on states.
+// for cropping. The audit and the trim don't check for walls, and if they did, their answers would
+// change under a low limit on states.
 pub fn solve_with_wall_check(level: Scene, limits: Limits) -> Findings {
   claim if result.outcome is :solved(moves) { level.is_solved_by(moves) }
   claim if result.outcome is :unsolvable(:walled_off(named)) {
