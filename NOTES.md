@@ -21,41 +21,37 @@ None.
 11. A row or column whose loss would wall off a caterpillar is never cut, and never undecided.
 
 ## Other rules
+Solving and checking:
 - The same level gives the same answer on every run, on any number of cores.
-- Only a level that has a solution is checked for unnecessary pieces. A leaf is never taken away.
-- If a piece held up a caterpillar at the start, that one falls before the first move without it.
-- The 8 GB is 8,000,000,000 bytes of resident memory. What takes 4 GB with no limit is still decided.
-- One piece may be slower, so that four at once stay under 8 GB. A piece that's judged beside others starts
-  again alone once it counts 1.55 GB, as it does at 5 million states. It's still decided, but with very long
-  states it can take up to twice as long as with no limit, even if the run fits in 4 GB.
-- If there's no room for the sweep, it's dropped, and the search goes on alone for as long as it fits.
-- Food needn't be eaten. It's only a way to grow.
-- A piece of scenery is one cell of rock or bark. The usual check judges each piece alone, so two that are
-  each unnecessary may not both be spared.
-- A wall that only blocks a shortcut is unnecessary, and the report gives the new number of moves.
 - The count of states searched, the choice among equally short solutions and what fits within
   `--max-states` can change when the search is tuned. The number of moves, the verdicts and the count for
   a level with no solution can't.
-- `--max-states` counts only the states that were searched, and not those that are waiting, so a level
-  with N states is always decided within N.
-- Each search has its own `--max-states`, even while pieces are judged side by side.
+- Only a level that has a solution is checked for unnecessary pieces.
+- If a piece held up a caterpillar at the start, that one falls before the first move without it.
 - A piece is undecided if the search for a shorter solution gives up, even if a known one works without it.
 - A two-bit turn is the way that the body goes at that segment: up, down, left or right.
-- A scene of over 4,096 cells, in any shape, is refused, and so is a level's text of over 1 MB.
+
+Limits:
+- Each search has its own `--max-states`, and a level with N states is always decided within N.
+- The 8 GB is 8,000,000,000 bytes of resident memory. What takes 4 GB with no limit is still decided.
+- A piece that's judged beside others starts again alone once it counts 1.55 GB or 5 million states. It's still
+  decided, but with very long states it can take up to twice as long as with no limit, even if the run fits in 4 GB.
+- If there's no room for the sweep, it's dropped, and the search goes on alone for as long as it fits.
+
+Keep lines:
 - Any line that starts with `keep`, after its indent, is a keep line. Spaces or tabs separate its three
   words, its numbers are plain digits, and no comment can follow them.
 - A bad keep line is refused whatever the options. A mistake in the rows is told first.
-- The count of kept pieces has each piece once, and no leaves, air or caterpillars.
+- The count of kept pieces has each piece once, even where keep lines overlap.
+- After a crop, a number that doesn't change stays as it's written. One that changes loses any leading zeros.
+
+Trimming and cropping:
 - `--trim` never looks for a longer solution than the original's, so it can decide a piece that the usual
   check gives up on. A piece whose loss would move a caterpillar's start is left without a search.
-- `--trim` keeps a byte order mark, and bytes in a comment that aren't UTF-8.
-- Air that the puzzle depends on isn't spare, including air without which a second trim would take a piece.
-  No reason is printed for a row or column that has to stay.
-- `--crop` visits each side once, and stops there at the first row or column that has to stay. Another
-  solution of as many moves will do, so an earlier side can go at the cost of a later one.
-- If a search for a cut gives up, that row or column stays, and is named as undecided before the count and
-  any undecided pieces. The other sides are still cropped, the level is printed, and the exit code is 3.
+- `--crop` visits each side once. Another solution of as many moves will do, so an earlier side can go at the
+  cost of a later one. If one side is undecided, the others are still cropped.
+- No reason is printed for a row or column that has to stay. Undecided rows and columns are named first, then
+  undecided pieces, and then comes the count.
 - Rule 11 is judged when a cut is tried, on the level as trimmed and cropped so far. So a row that's undecided
   is still named if a later side's cut leaves it as the only way round, since it might have gone in that one's place.
 - If a piece was undecided, rule 9 promises nothing, so no margin is left for its sake.
-- A keep line's number that doesn't change stays as it's written. One that changes loses any leading zeros.
